@@ -1,0 +1,102 @@
+// A board is its cells, the edges around them and the dots where edges meet, each known by its
+// index. Only this module knows how squares and hexagons fit together.
+
+// A place on the board, in hundredths of a cell's width from the top left.
+pub data Point { x: Int, y: Int }
+
+pub const cell_width = 100
+
+// A hexagon's measures are rounded so that its neighbors' corners land exactly on its own.
+pub table Grid | row_height: Int | half_cell_height: Int {
+  square       | 100             | 50
+  honeycomb    | 87              | 58
+}
+
+// Side `i` runs clockwise from corner `i` to the next corner.
+pub data Cell { center: Point, corners: List<Size>, sides: List<Size> }
+
+// An edge on the border has one cell, and any other has two.
+pub data Edge { from: Size, to: Size, cells: List<Size> }
+
+pub data Dot { at: Point, edges: List<Size> }
+
+pub type Board {
+  pub readonly grid: Grid,
+  pub readonly cells: List<Cell> = [],
+  pub readonly edges: List<Edge> = [],
+  pub readonly dots: List<Dot> = [],
+}
+
+// Every second row of a honeycomb is one cell shorter, so that its left and right borders match.
+pub fn Board.new(grid: Grid, columns: Int, rows: Int) -> Board {
+  require columns >= 2, rows >= 1
+
+  var board = Board { grid }, dot_at = Map<Point, Size>()
+  for row in 0..rows {
+    indent = if grid == :honeycomb { row % 2 } else { 0 }
+    for column in 0..columns - indent {
+      center = Point {
+        x: (2 * column + 1 + indent) * cell_width / 2,
+        y: row * grid.row_height + grid.half_cell_height,
+      }
+
+      var corners = List<Size>()
+      for (right, down) in corner_offsets(grid) {
+        at = Point { x: center.x + right, y: center.y + down }
+        dot = dot_at.get_or_insert(at, board.dots.size)
+        if dot == board.dots.size { board.dots.push(Dot { at, edges: [] }) }
+        corners.push(dot)
+      }
+
+      board.add_cell(center, corners)
+    }
+  }
+
+  board
+}
+
+fn corner_offsets(grid: Grid) -> List<(Int, Int)> {
+  match grid {
+    :square => [(-50, -50), (50, -50), (50, 50), (-50, 50)]
+    :honeycomb => [(0, -58), (50, -29), (50, 29), (0, 58), (-50, 29), (-50, -29)]
+  }
+}
+
+fn Board.add_cell(edit self, center: Point, take corners: List<Size>) {
+  var sides = List<Size>()
+  for i, from in corners {
+    to = corners[(i + 1) % corners.size]
+    side = @edge_between(from, to) else @add_edge(from, to)
+    @edges[side].cells.push(@cells.size)
+    sides.push(side)
+  }
+
+  @cells.push(Cell { center, corners, sides })
+}
+
+fn Board.add_edge(edit self, from: Size, to: Size) -> Size {
+  edge = @edges.size
+  @edges.push(Edge { from, to, cells: [] })
+  @dots[from].edges.push(edge)
+  @dots[to].edges.push(edge)
+  edge
+}
+
+pub fn Board.edge_between(self, from: Size, to: Size) -> Size? {
+  @dots[from].edges.first_where(edge => @edges[edge].other_end(from) == to)
+}
+
+// Returns the bottom right corner of the box around the board.
+pub fn Board.extent(self) -> Point {
+  var x = 0, y = 0
+  for dot in @dots {
+    x = max(x, dot.at.x)
+    y = max(y, dot.at.y)
+  }
+
+  Point { x, y }
+}
+
+pub fn Edge.other_end(self, dot: Size) -> Size {
+  if dot == @from { @to } else { @from }
+}

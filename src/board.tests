@@ -1,0 +1,25 @@
+fn counts(board: Board) -> (Int, Int, Int) { (board.cells.size, board.edges.size, board.dots.size) }
+
+test "small boards have the cells, edges and dots that a drawing of them has" {
+  expect counts(Board(:square, 3, 2)) == (6, 17, 12)
+  expect counts(Board(:honeycomb, 2, 2)) == (3, 15, 13)
+  expect Board(:square, 3, 2).extent() == Point { x: 300, y: 200 }
+  expect Board(:honeycomb, 2, 2).extent() == Point { x: 200, y: 203 }
+}
+
+test "cells fit together with no gaps, and their parts agree about each other" {
+  board = Board(each(Grid.all), each(2..7), each(1..7))
+  expect board.dots.size - board.edges.size + board.cells.size == 1  // Euler's formula
+
+  for index, cell in board.cells {
+    for i, side in cell.sides {
+      next = cell.corners[(i + 1) % cell.corners.size]
+      expect board.edge_between(cell.corners[i], next) == side
+      expect board.edge_between(next, cell.corners[i]) == side
+      expect board.edges[side].cells.has(index)
+    }
+  }
+
+  expect board.edges.all(edge => 1 <= edge.cells.size <= 2)
+  expect board.dots.all(dot => 2 <= dot.edges.size <= 4)
+}
