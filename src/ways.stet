@@ -1,0 +1,109 @@
+// The ways in which the few edges around one cell or one dot could still be fenced. Each of those
+// edges has a slot, and a way has a bit set for each slot that's fenced.
+
+pub type Slot = Int where 0 <= it < 6  // A hexagon has the most edges.
+pub type SlotCount = Int where 0 <= it <= 6
+type Way = Int where 0 <= it < 64
+
+// Bit `w` is set if way `w` is in the set.
+pub type Ways { bits: u64 }
+
+spec fn Ways.has(self, way: Way) -> Bool { ((@bits >> way) & 1) == 1 }
+spec fn fences(way: Way, slot: Slot) -> Bool { ((way >> slot) & 1) == 1 }
+
+spec fn fenced_count(way: Way) -> Int {
+  way % 2 + way / 2 % 2 + way / 4 % 2 + way / 8 % 2 + way / 16 % 2 + way / 32
+}
+
+// Returns the ways to fence exactly `count` of the first `slots` slots.
+pub fn Ways.with_count(slots: SlotCount, count: Int) -> Ways {
+  claim every way in 0..64 {
+    result.has(way) == (way < 1 << slots and fenced_count(way) == count)
+  }
+
+  var ways = Ways { bits: 0 }
+  for way in 0..1 << slots {
+    invariant every other in 0..64 {
+      ways.has(other) == (other < way and fenced_count(other) == count)
+    }
+
+    if count_fenced(way) == count { ways = ways.union(Ways.only(way)) }
+  }
+
+  ways
+}
+
+fn Ways.only(way: Way) -> Ways {
+  claim every other in 0..64 { result.has(other) == (other == way) }
+
+  Ways { bits: u64(1) << way }
+}
+
+fn count_fenced(way: Way) -> Int {
+  claim result == fenced_count(way)
+
+  u64(way).count_ones()
+}
+
+// Returns the ways that fence this slot, or those that don't.
+pub fn Ways.with_slot(slot: Slot, is_fenced: Bool) -> Ways {
+  claim every way in 0..64 { result.has(way) == (fences(way, slot) == is_fenced) }
+
+  bits = ways_that_fence(slot)
+  Ways { bits: if is_fenced { bits } else { ~bits } }
+}
+
+table ways_that_fence(slot: Slot) -> u64 {
+  0    => 0xAAAA_AAAA_AAAA_AAAA
+  1    => 0xCCCC_CCCC_CCCC_CCCC
+  2    => 0xF0F0_F0F0_F0F0_F0F0
+  3    => 0xFF00_FF00_FF00_FF00
+  4    => 0xFFFF_0000_FFFF_0000
+  else => 0xFFFF_FFFF_0000_0000
+}
+
+pub fn Ways.union(self, other: Ways) -> Ways {
+  claim every way in 0..64 { result.has(way) == (@has(way) or other.has(way)) }
+
+  Ways { bits: @bits | other.bits }
+}
+
+pub fn Ways.intersection(self, other: Ways) -> Ways {
+  claim every way in 0..64 { result.has(way) == (@has(way) and other.has(way)) }
+
+  Ways { bits: @bits & other.bits }
+}
+
+pub fn Ways.without(self, other: Ways) -> Ways {
+  claim every way in 0..64 { result.has(way) == (@has(way) and not other.has(way)) }
+
+  Ways { bits: @bits & ~other.bits }
+}
+
+pub fn Ways.is_empty(self) -> Bool {
+  claim result == every way in 0..64 { not @has(way) }
+
+  @bits == 0
+}
+
+// Returns whether the slot is fenced, if all the ways agree about that.
+pub fn Ways.verdict(self, slot: Slot) -> Bool? {
+  // An edge is never decided against a way that's still possible.
+  claim if result is some(is_fenced) {
+    every way in 0..64 {
+      if @has(way) { fences(way, slot) == is_fenced }
+    }
+  }
+
+  if @intersection(Ways.with_slot(slot, true)).is_empty() { return false }
+  if @intersection(Ways.with_slot(slot, false)).is_empty() { return true }
+  none
+}
+
+test "a slot is decided once all the remaining ways agree" {
+  three_sides = Ways.with_count(4, 3)
+  expect three_sides.verdict(0) is none
+  expect three_sides.intersection(Ways.with_slot(2, false)).verdict(0) == true
+  expect Ways.with_count(6, 1).intersection(Ways.with_slot(5, true)).verdict(0) == false
+  expect Ways.with_count(4, 5).is_empty()
+}
