@@ -33,3 +33,19 @@ pub fn is_one_loop(board: Board, is_fenced: [Bool]) -> Bool {
 pub fn counts(board: Board, is_fenced: [Bool]) -> List<Int> {
   board.cells.map(cell => cell.sides.count(side => is_fenced[side]))
 }
+
+pub data Loop { is_fenced: List<Bool>, counts: List<Int> }
+
+pub fn all_loops(board: Board) -> List<Loop> {
+  all_outlines(board)
+    .filter(is_fenced => is_one_loop(board, is_fenced))
+    .map(is_fenced => Loop { is_fenced, counts: counts(board, is_fenced) })
+}
+
+pub fn Loop.fits(self, clues: [Int?]) -> Bool {
+  for cell, clue in clues {
+    if clue is some(number) and number != @counts[cell] { return false }
+  }
+
+  true
+}

@@ -1,0 +1,188 @@
+// Solves a puzzle as a person would, by deductions that hold for every loop that fits the numbers.
+// So if they decide every edge, the puzzle has only one answer.
+//
+// Each dot and each numbered cell is a "ring" of edges, with the ways in which those could still be
+// fenced. Deciding an edge narrows the ways of its rings, and an edge is decided once all the ways
+// of some ring agree about it.
+import arrays
+import ./board { Board }
+import ./ways { Slot, Ways }
+
+// The number in each cell, or none where it has been removed.
+pub type Clues = List<Int?>
+
+pub type Outcome = solved(is_fenced: List<Bool>) | stuck(open_edges: List<Size>) | impossible
+
+type Contradiction {}
+
+type Ring { edges: read List<Size>, ways: Ways, links: List<Link> = [], is_queued: Bool = false }
+type Seat { ring: Size, slot: Slot }
+
+// A cell and the dot at one of its corners share two edges, which can be fenced in four ways. For
+// each of those, `here` has this ring's ways that do so, and `there` has the other ring's.
+type Link { ring: Size, here: [Ways; 4], there: [Ways; 4] }
+
+type Solver {
+  board: read Board,
+  clues: read Clues,
+  rings: List<Ring> = [],  // The dots come first, so a dot's index is also its ring's.
+  seats: List<List<Seat>>,  // For each edge, where it is in each of its rings.
+  queue: Deque<Size> = Deque(),  // The rings that have changed since they were last examined.
+  marks: List<Bool?>,  // For each edge, whether it's fenced, or none while it's open.
+  strand_count: Int = 0,  // How many separate pieces of fence there are.
+  far_ends: List<Size>,  // For a dot that ends a strand, its other end. For a bare dot, itself.
+}
+
+pub fn solve(board: Board, clues: Clues) -> Outcome {
+  require clues.size == board.cells.size
+
+  var solver = Solver(board, clues)
+  solver.propagate() catch _ { return :impossible }
+
+  open_edges =
+    List.filled_by(board.edges.size, edge => Size(edge)).filter(edge => solver.is_open(edge))
+  if not open_edges.is_empty() { return :stuck(open_edges) }
+  if solver.strand_count == 0 { return :impossible }
+  :solved(solver.marks.map(mark => mark == true))
+}
+
+fn Solver.new(board: read Board, clues: read Clues) -> Solver {
+  var solver = Solver {
+    board,
+    clues,
+    seats: List.filled(board.edges.size, List<Seat>()),
+    marks: List<Bool?>.filled(board.edges.size, none),
+    far_ends: List.filled_by(board.dots.size, dot => Size(dot)),
+  }
+
+  // The fence passes through a dot once, or not at all.
+  for dot in board.dots {
+    slots = dot.edges.size
+    _ = solver.add_ring(dot.edges, Ways.with_count(slots, 0).union(Ways.with_count(slots, 2)))
+  }
+
+  for index, cell in board.cells {
+    number = clues[index] else continue
+    ring = solver.add_ring(cell.sides, Ways.with_count(cell.sides.size, number))
+    for i, dot in cell.corners {
+      shared = (cell.sides[(i + cell.sides.size - 1) % cell.sides.size], cell.sides[i])
+      solver.link(dot, ring, shared)
+    }
+  }
+
+  solver
+}
+
+fn Solver.add_ring(edit self, edges: read List<Size>, ways: Ways) -> Size {
+  from edges
+
+  ring = @rings.size
+  @rings.push(Ring { edges, ways })
+  for slot, edge in edges { @seats[edge].push(Seat { ring, slot }) }
+  @enqueue(ring)
+  ring
+}
+
+// Lets what's known at one ring narrow another, with which it shares two edges.
+fn Solver.link(edit self, from: Size, to: Size, shared: (Size, Size)) {
+  here = @rings[from].ways_by_pair(shared)
+  there = @rings[to].ways_by_pair(shared)
+  @rings[from].links.push(Link { ring: to, here, there })
+}
+
+fn Ring.ways_by_pair(self, pair: (Size, Size)) -> [Ways; 4] {
+  first = @edges.find(pair.0) else panic("a cell's corner lies on two of its sides")
+  second = @edges.find(pair.1) else panic("a cell's corner lies on two of its sides")
+  arrays.map([(false, false), (false, true), (true, false), (true, true)], ((a, b)) => {
+    Ways.with_slot(first, a).intersection(Ways.with_slot(second, b))
+  })
+}
+
+fn Solver.is_open(self, edge: Size) -> Bool { @marks[edge] is none }
+
+fn Solver.enqueue(edit self, ring: Size) {
+  if not replace(edit @rings[ring].is_queued, true) { @queue.push_back(ring) }
+}
+
+fn Solver.dequeue(edit self) -> Size? {
+  ring = try @queue.pop_front()
+  @rings[ring].is_queued = false
+  ring
+}
+
+fn Solver.propagate(edit self) {
+  while @dequeue() is some(ring) { @examine(ring) }
+}
+
+fn Solver.examine(edit self, ring: Size) {
+  for slot in 0..@rings[ring].edges.size {
+    edge = @rings[ring].edges[slot]
+    if @is_open(edge) and @rings[ring].ways.verdict(slot) is some(is_fenced) {
+      @decide(edge, is_fenced)
+    }
+  }
+
+  for i in 0..@rings[ring].links.size {
+    link = @rings[ring].links[i]
+    var allowed = @rings[link.ring].ways
+    for pair in 0..4 {
+      if @rings[ring].ways.intersection(link.here[pair]).is_empty() {
+        allowed = allowed.without(link.there[pair])
+      }
+    }
+
+    @narrow(link.ring, allowed)
+  }
+}
+
+fn Solver.narrow(edit self, ring: Size, allowed: Ways) {
+  ways = @rings[ring].ways.intersection(allowed)
+  if ways.is_empty() { fail Contradiction {} }
+  if ways == @rings[ring].ways { return }
+
+  @rings[ring].ways = ways
+  @enqueue(ring)
+}
+
+fn Solver.decide(edit self, edge: Size, is_fenced: Bool) {
+  @marks[edge] = is_fenced
+  for i in 0..@seats[edge].size {
+    seat = @seats[edge][i]
+    @narrow(seat.ring, Ways.with_slot(seat.slot, is_fenced))
+  }
+
+  // This has to come last, since it relies on the dots' rings to have refused a branch.
+  if is_fenced { @extend_strand(edge) }
+}
+
+// Joins a newly fenced edge to the strands at its ends, and keeps them from closing too early.
+fn Solver.extend_strand(edit self, edge: Size) {
+  (from, to) = (@board.edges[edge].from, @board.edges[edge].to)
+  (head, tail) = (@far_ends[from], @far_ends[to])
+  if head == to {
+    if not @may_close_with(edge) { fail Contradiction {} }
+    for other in 0..@marks.size {
+      if @is_open(other) { @decide(other, false) }
+    }
+
+    return
+  }
+
+  @strand_count += 1 - Int(head != from) - Int(tail != to)
+  @far_ends[head] = tail
+  @far_ends[tail] = head
+  if @board.edge_between(head, tail) is some(gap) and @is_open(gap) and not @may_close_with(gap) {
+    @decide(gap, false)
+  }
+}
+
+// A strand may close only if it's the whole fence, and then meets every number.
+fn Solver.may_close_with(self, edge: Size) -> Bool {
+  if @strand_count > 1 { return false }
+  for index, cell in @board.cells {
+    number = @clues[index] else continue
+    if cell.sides.count(side => side == edge or @marks[side] == true) != number { return false }
+  }
+
+  true
+}

@@ -1,0 +1,100 @@
+import random
+import ./board { Grid }
+import ./model
+
+// Reads rows such as "3. .1", where a dot is a cell with no number.
+fn read_puzzle(grid: Grid, text: Str) -> (Board, Clues) {
+  rows = text.words().list()
+  clues = text.replace(" ", "").bytes.map(byte => byte.to_digit(10).map(digit => Int(digit)))
+  (Board(grid, rows[0].size, rows.size), clues)
+}
+
+fn outcome(grid: Grid, text: Str) -> Outcome {
+  (board, clues) = read_puzzle(grid, text)
+  solve(board, clues)
+}
+
+// Returns what's deduced about each side of a square, clockwise from the top.
+fn sides_of(cell: Int, text: Str) -> Text {
+  (board, clues) = read_puzzle(:square, text)
+  var solver = Solver(board, clues)
+  solver.propagate() catch _ { return "contradiction" }
+  board.cells[cell].sides
+    .map(side => match solver.marks[side] {
+      none => "?"
+      some(is_fenced) => if is_fenced { "=" } else { "x" }
+    })
+    .join("")
+}
+
+test "a number is read together with its corners" {
+  expect sides_of(0, "3.. ... ...") == "=??="
+  expect sides_of(0, "1.. ... ...") == "x??x"
+  expect sides_of(5, ".... .30. .... ....") == "=x=="
+  expect sides_of(5, ".... .3.. ..0. ....") == "?==?"
+}
+
+// Fences three sides of the middle cell, and returns what's then known about the fourth.
+fn fourth_side(text: Str, has_other_strand: Bool = false) -> Bool? {
+  (board, clues) = read_puzzle(:square, text)
+  var solver = Solver(board, clues)
+  if has_other_strand { solver.decide(board.cells[0].sides[0], true) }
+  for side in board.cells[12].sides[..3] { solver.decide(side, true) }
+  solver.marks[board.cells[12].sides[3]]
+}
+
+test "a strand is kept open unless closing it would finish the puzzle" {
+  expect fourth_side("..... ..... ..... ..... ....1") == false
+  expect fourth_side("..... ..... ..... ..... ....0") is none
+  expect fourth_side("..... ..... ..... ..... ....0", has_other_strand: true) == false
+}
+
+test "a loop that's forced to close early is a contradiction" {
+  expect sides_of(1, "03... ..... ..... ....1") == "contradiction"
+  expect outcome(:square, "4.. ... ...") is :solved(_)
+  expect outcome(:square, "4.. ... ..1") is :impossible
+  expect outcome(:square, "4.. ... ..4") is :impossible
+  expect outcome(:honeycomb, "6.. .. ...") is :solved(_)
+  expect outcome(:honeycomb, "6.. .. ..6") is :impossible
+}
+
+test "no fence at all is no answer, and no numbers decide nothing" {
+  expect outcome(:square, "00 00") is :impossible
+  expect outcome(:square, ".. ..") is :stuck(open_edges) and open_edges.size == 12
+}
+
+// The numbers come from a real loop, with some removed, and now and then one of them is wrong.
+test "every deduction holds for every loop that fits the numbers" {
+  board = Board(each(Grid.all), 4, 3)
+  loops = model.all_loops(board)
+  var rng = random.new(1), solved = 0, impossible = 0
+  for _ in 0..1000 {
+    kept = 2 + rng.below(9)
+    var clues: Clues = loops[rng.below(loops.size)].counts.map(count => {
+      if rng.below(10) < kept { some(count) } else { none }
+    })
+
+    if rng.below(5) == 0 { clues[rng.below(clues.size)] = rng.below(7) }
+
+    answers = loops.filter(it => it.fits(clues)).map(it => it.is_fenced)
+    match solve(board, clues) {
+      :solved(is_fenced) => {
+        expect answers == [is_fenced]
+        solved += 1
+      }
+      :impossible => {
+        expect answers.is_empty()
+        impossible += 1
+      }
+      :stuck(_) => {
+        var solver = Solver(board, clues)
+        solver.propagate()
+        for edge, mark in solver.marks {
+          expect answers.all(answer => mark is none or mark == answer[edge])
+        }
+      }
+    }
+  }
+
+  expect solved >= 100 and impossible >= 50
+}
