@@ -8,6 +8,17 @@ import arrays
 import ./board { Board }
 import ./ways { Slot, Ways }
 
+// At every level, a number is read together with the dots at its corners. A level that chains
+// corners also carries what a number says about a corner on to the other cells there. A level with
+// a trial length may suppose one edge, and rule that out if it leads to a contradiction within
+// about that many more edges.
+pub table Level | chains_corners: Bool | trial_length: Int {
+  easy          | false                | 0
+  medium        | true                 | 0
+  hard          | true                 | 8
+  expert        | true                 | 32
+}
+
 // The number in each cell, or none where it has been removed.
 pub type Clues = List<Int?>
 
@@ -22,22 +33,27 @@ type Seat { ring: Size, slot: Slot }
 // each of those, `here` has this ring's ways that do so, and `there` has the other ring's.
 type Link { ring: Size, here: [Ways; 4], there: [Ways; 4] }
 
+// What a trial has overwritten.
+type Undo = ways(ring: Size, Ways) | mark(edge: Size) | far_end(dot: Size, Size)
+
 type Solver {
   board: read Board,
   clues: read Clues,
-  rings: List<Ring> = [],  // The dots come first, so a dot's index is also its ring's.
-  seats: List<List<Seat>>,  // For each edge, where it is in each of its rings.
+  rings: List<Ring> = [],        // The dots come first, so a dot's index is also its ring's.
+  seats: List<List<Seat>>,       // For each edge, where it is in each of its rings.
   queue: Deque<Size> = Deque(),  // The rings that have changed since they were last examined.
-  marks: List<Bool?>,  // For each edge, whether it's fenced, or none while it's open.
+  marks: List<Bool?>,            // For each edge, whether it's fenced, or none while it's open.
+  decided_count: Int = 0,
   strand_count: Int = 0,  // How many separate pieces of fence there are.
-  far_ends: List<Size>,  // For a dot that ends a strand, its other end. For a bare dot, itself.
+  far_ends: List<Size>,   // For a dot that ends a strand, its other end. For a bare dot, itself.
+  undos: List<Undo> = [],
 }
 
-pub fn solve(board: Board, clues: Clues) -> Outcome {
+pub fn solve(board: Board, clues: Clues, level: Level) -> Outcome {
   require clues.size == board.cells.size
 
-  var solver = Solver(board, clues)
-  solver.propagate() catch _ { return :impossible }
+  var solver = Solver(board, clues, level)
+  solver.deduce(level) catch _ { return :impossible }
 
   open_edges =
     List.filled_by(board.edges.size, edge => Size(edge)).filter(edge => solver.is_open(edge))
@@ -46,7 +62,7 @@ pub fn solve(board: Board, clues: Clues) -> Outcome {
   :solved(solver.marks.map(mark => mark == true))
 }
 
-fn Solver.new(board: read Board, clues: read Clues) -> Solver {
+fn Solver.new(board: read Board, clues: read Clues, level: Level) -> Solver {
   var solver = Solver {
     board,
     clues,
@@ -67,6 +83,7 @@ fn Solver.new(board: read Board, clues: read Clues) -> Solver {
     for i, dot in cell.corners {
       shared = (cell.sides[(i + cell.sides.size - 1) % cell.sides.size], cell.sides[i])
       solver.link(dot, ring, shared)
+      if level.chains_corners { solver.link(ring, dot, shared) }
     }
   }
 
@@ -110,8 +127,57 @@ fn Solver.dequeue(edit self) -> Size? {
   ring
 }
 
+fn Solver.deduce(edit self, level: Level) {
+  @propagate()
+  if level.trial_length == 0 { return }
+
+  // Goes round the edges until a whole round has decided nothing.
+  var edge = 0, left_to_try = @marks.size
+  while left_to_try > 0 {
+    left_to_try -= 1
+    for is_fenced in [true, false] {
+      if @is_open(edge) and @is_refuted(edge, is_fenced, level.trial_length) {
+        @decide(edge, not is_fenced)
+        @propagate()
+        left_to_try = @marks.size
+      }
+    }
+
+    edge = (edge + 1) % @marks.size
+  }
+}
+
 fn Solver.propagate(edit self) {
   while @dequeue() is some(ring) { @examine(ring) }
+}
+
+// Supposes this about an edge, follows the nearest consequences first, and then takes it all back.
+fn Solver.is_refuted(edit self, edge: Size, is_fenced: Bool, trial_length: Int) -> Bool {
+  (decided_count, strand_count) = (@decided_count, @strand_count)
+  @undos.clear()
+
+  var is_refuted = false
+  {
+    @decide(edge, is_fenced)
+    while @decided_count <= decided_count + trial_length and @dequeue() is some(ring) {
+      @examine(ring)
+    }
+  } catch _ {
+    is_refuted = true
+  }
+
+  while @dequeue() is not none {}
+  while @undos.pop() is some(undo) {
+    match undo {
+      :ways(ring, ways) => @rings[ring].ways = ways
+      :mark(marked) => @marks[marked] = none
+      :far_end(dot, far_end) => @far_ends[dot] = far_end
+    }
+  }
+
+  @decided_count = decided_count
+  @strand_count = strand_count
+  is_refuted
 }
 
 fn Solver.examine(edit self, ring: Size) {
@@ -140,12 +206,14 @@ fn Solver.narrow(edit self, ring: Size, allowed: Ways) {
   if ways.is_empty() { fail Contradiction {} }
   if ways == @rings[ring].ways { return }
 
-  @rings[ring].ways = ways
+  @undos.push(:ways(ring, replace(edit @rings[ring].ways, ways)))
   @enqueue(ring)
 }
 
 fn Solver.decide(edit self, edge: Size, is_fenced: Bool) {
   @marks[edge] = is_fenced
+  @decided_count += 1
+  @undos.push(:mark(edge))
   for i in 0..@seats[edge].size {
     seat = @seats[edge][i]
     @narrow(seat.ring, Ways.with_slot(seat.slot, is_fenced))
@@ -169,8 +237,8 @@ fn Solver.extend_strand(edit self, edge: Size) {
   }
 
   @strand_count += 1 - Int(head != from) - Int(tail != to)
-  @far_ends[head] = tail
-  @far_ends[tail] = head
+  @undos.push(:far_end(head, replace(edit @far_ends[head], tail)))
+  @undos.push(:far_end(tail, replace(edit @far_ends[tail], head)))
   if @board.edge_between(head, tail) is some(gap) and @is_open(gap) and not @may_close_with(gap) {
     @decide(gap, false)
   }

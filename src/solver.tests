@@ -11,14 +11,14 @@ fn read_puzzle(grid: Grid, text: Str) -> (Board, Clues) {
 
 fn outcome(grid: Grid, text: Str) -> Outcome {
   (board, clues) = read_puzzle(grid, text)
-  solve(board, clues)
+  solve(board, clues, :easy)
 }
 
 // Returns what's deduced about each side of a square, clockwise from the top.
-fn sides_of(cell: Int, text: Str) -> Text {
+fn sides_of(cell: Int, text: Str, level: Level = :easy) -> Text {
   (board, clues) = read_puzzle(:square, text)
-  var solver = Solver(board, clues)
-  solver.propagate() catch _ { return "contradiction" }
+  var solver = Solver(board, clues, level)
+  solver.deduce(level) catch _ { return "contradiction" }
   board.cells[cell].sides
     .map(side => match solver.marks[side] {
       none => "?"
@@ -34,10 +34,37 @@ test "a number is read together with its corners" {
   expect sides_of(5, ".... .3.. ..0. ....") == "?==?"
 }
 
+test "threes that meet at a corner need chained corners" {
+  threes = "..... .3... ..3.. ..... ....."
+  expect sides_of(6, threes, :easy) == "????"
+  expect sides_of(6, threes, :medium) == "=??="
+  expect sides_of(6, "..... .3... ..2.. ...3. .....", :medium) == "=??="
+}
+
+test "threes side by side need a trial" {
+  threes = "..... ..... .33.. ..... ....1"
+  expect sides_of(11, threes, :medium) == "????"
+  expect sides_of(11, threes, :hard) == "?=?="
+}
+
+test "a trial leaves nothing behind" {
+  (board, clues) = read_puzzle(:square, "3.2.. ..... .33.. ...0. 2....")
+  var solver = Solver(board, clues, :expert)
+  solver.propagate()
+  before = solver
+  for edge in 0..board.edges.size {
+    if not solver.is_open(edge) { continue }
+    for is_fenced in [true, false] { _ = solver.is_refuted(edge, is_fenced, 32) }
+    expect solver.rings == before.rings and solver.marks == before.marks
+    expect solver.far_ends == before.far_ends and solver.strand_count == before.strand_count
+    expect solver.decided_count == before.decided_count and solver.queue.is_empty()
+  }
+}
+
 // Fences three sides of the middle cell, and returns what's then known about the fourth.
 fn fourth_side(text: Str, has_other_strand: Bool = false) -> Bool? {
   (board, clues) = read_puzzle(:square, text)
-  var solver = Solver(board, clues)
+  var solver = Solver(board, clues, :easy)
   if has_other_strand { solver.decide(board.cells[0].sides[0], true) }
   for side in board.cells[12].sides[..3] { solver.decide(side, true) }
   solver.marks[board.cells[12].sides[3]]
@@ -66,6 +93,7 @@ test "no fence at all is no answer, and no numbers decide nothing" {
 // The numbers come from a real loop, with some removed, and now and then one of them is wrong.
 test "every deduction holds for every loop that fits the numbers" {
   board = Board(each(Grid.all), 4, 3)
+  level = each(Level.all)
   loops = model.all_loops(board)
   var rng = random.new(1), solved = 0, impossible = 0
   for _ in 0..1000 {
@@ -77,7 +105,7 @@ test "every deduction holds for every loop that fits the numbers" {
     if rng.below(5) == 0 { clues[rng.below(clues.size)] = rng.below(7) }
 
     answers = loops.filter(it => it.fits(clues)).map(it => it.is_fenced)
-    match solve(board, clues) {
+    match solve(board, clues, level) {
       :solved(is_fenced) => {
         expect answers == [is_fenced]
         solved += 1
@@ -87,8 +115,8 @@ test "every deduction holds for every loop that fits the numbers" {
         impossible += 1
       }
       :stuck(_) => {
-        var solver = Solver(board, clues)
-        solver.propagate()
+        var solver = Solver(board, clues, level)
+        solver.deduce(level)
         for edge, mark in solver.marks {
           expect answers.all(answer => mark is none or mark == answer[edge])
         }
