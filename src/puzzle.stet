@@ -1,0 +1,100 @@
+// Makes a puzzle: grows a fence, numbers every cell, and removes the numbers that the solver can do
+// without.
+import random { Rng }
+import ./board { Board }
+import ./fence { Fence }
+import ./pasture { Pasture }
+import ./solver { Clues, Level }
+
+pub type Puzzle {
+  pub readonly board: Board,
+  pub readonly fence: Fence,
+  pub readonly clues: Clues,
+  pub readonly grade: Level,
+}
+  claim @fence.is_one_loop(@board)
+  claim numbers_are_true(@board, @fence, @clues)
+  claim recovers(@board, @fence, @clues, @grade)
+  claim not is_easier_than(@board, @clues, @grade)
+
+spec fn numbers_are_true(board: Board, fence: Fence, clues: [Int?]) -> Bool {
+  clues.size == board.cells.size and every i in 0..clues.size {
+    clues[i] is none or clues[i] == some(board.cells[i].sides.count(side => fence.edges.has(side)))
+  }
+}
+
+// Whether the solver decides every edge, and so finds just this fence.
+fn recovers(board: Board, fence: Fence, clues: Clues, level: Level) -> Bool {
+  :solved(is_fenced) = solver.solve(board, clues, level) else return false
+  is_fenced.count(it => it) == fence.edges.size and fence.edges.all(edge => is_fenced[edge])
+}
+
+fn is_easier_than(board: Board, clues: Clues, level: Level) -> Bool {
+  Level.all.any(
+    lower => Int(lower) < Int(level) and solver.solve(board, clues, lower) is :solved(_)
+  )
+}
+
+// Keeps trying new fences until one gives a puzzle that really needs this level. That may never
+// happen on a board that's smaller than 4 by 4.
+pub fn Puzzle.make(board: Board, level: Level, edit rng: Rng) -> Puzzle {
+  claim result.grade == level and result.board == board
+
+  loop {
+    fence = grow_solvable_fence(board, level, edit rng) else continue
+    clues = remove_clues(board, fence, level, edit rng)
+    if not is_easier_than(board, clues, level) {
+      return Puzzle { board, fence, clues, grade: level }
+    }
+  }
+}
+
+fn all_clues(board: Board, fence: Fence) -> Clues {
+  claim numbers_are_true(board, fence, result)
+
+  fence.counts(board).map(count => some(count))
+}
+
+// Even with every number shown, a fence may be ambiguous or too hard somewhere, and on a large
+// board it usually is. So this reshapes the parts where the solver gets stuck.
+fn grow_solvable_fence(board: Board, level: Level, edit rng: Rng) -> Fence? {
+  claim if result is some(fence) {
+    fence.is_one_loop(board) and recovers(board, fence, all_clues(board, fence), level)
+  }
+
+  var pasture = Pasture.grow(board, edit rng)
+  for _ in board.cells {
+    fence = pasture.fence(board)
+    clues = all_clues(board, fence)
+    if recovers(board, fence, clues, level) {
+      return if pasture.is_winding(board) { fence } else { none }
+    }
+
+    :stuck(open_edges) = solver.solve(board, clues, level)
+      else panic("the solver never rules out a fence that fits the numbers")
+    pasture.stir(board, open_edges.flat_map(edge => board.edges[edge].cells), edit rng)
+  }
+
+  none
+}
+
+// Tries each number once, in a random order.
+fn remove_clues(board: Board, fence: Fence, level: Level, edit rng: Rng) -> Clues {
+  proved require recovers(board, fence, all_clues(board, fence), level)
+  claim numbers_are_true(board, fence, result)
+  claim recovers(board, fence, result, level)
+
+  var clues = all_clues(board, fence)
+  var order = List.filled_by(clues.size, cell => cell)
+  rng.shuffle(edit order)
+  for cell in order {
+    invariant numbers_are_true(board, fence, clues)
+    invariant recovers(board, fence, clues, level)
+
+    var fewer = clues
+    fewer[cell] = none
+    if recovers(board, fence, fewer, level) { clues = fewer }
+  }
+
+  clues
+}
