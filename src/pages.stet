@@ -1,0 +1,119 @@
+// Draws pages of puzzles, and of their keys, as SVG.
+import markup
+import ./board { Board, Point, cell_width }
+import ./fence { Fence }
+import ./layout { Layout, Place, margin, page_height, page_width }
+import ./puzzle { Puzzle }
+import ./solver { Clues, Level }
+
+const narrowest_caption = 460
+
+// The puzzles that share a page. The first of them has the number `first_number`.
+pub data Page { number: Int, first_number: Int, layout: Layout, puzzles: List<Puzzle>, seed: Int }
+
+pub table Kind | subtitle: Str | explanation: Str {
+  puzzles      | "Puzzles"     | "Join neighboring dots into one closed loop that never branches or touches itself."
+  keys         | "Keys"        | "The inside of each loop is shaded."
+}
+
+pub fn Page.svg(self, kind: Kind) -> Text {
+  var figures = List<Html>()
+  for index, puzzle in @puzzles {
+    place = @layout.place(puzzle.board.extent(), index)
+    figures.push(caption(@first_number + index, puzzle, place))
+    figures.push(figure(puzzle, kind, place))
+  }
+
+  right = page_width - margin
+  bottom = page_height - margin
+  document: Html = """
+    <svg xmlns='http://www.w3.org/2000/svg' width='{page_width / 10}mm' height='{page_height / 10}mm' viewBox='0 0 {page_width} {page_height}' font-family='Helvetica, Arial, sans-serif' fill='#1d2733'>
+    <rect width='{page_width}' height='{page_height}' fill='#fff'/>
+    <text x='{margin}' y='{margin + 50}' font-size='64' font-weight='bold'>One Loop Around Numbers</text>
+    <text x='{right}' y='{margin + 50}' font-size='40' text-anchor='end'>{kind.subtitle}, page {@number}</text>
+    <line x1='{margin}' y1='{margin + 85}' x2='{right}' y2='{margin + 85}' stroke='#1d2733' stroke-width='3'/>
+    {figures}<g font-size='32' fill='#5b6672'>
+    <text x='{margin}' y='{bottom - 22}'>{kind.explanation}</text>
+    <text x='{margin}' y='{bottom + 22}'>Each number tells how many sides of its cell the loop uses.</text>
+    <text x='{right}' y='{bottom + 22}' text-anchor='end'>Seed {@seed}</text>
+    </g>
+    </svg>
+
+    """
+  document.xml()
+}
+
+// The puzzle's number, and its grade in words and as a row of pips.
+fn caption(number: Int, puzzle: Puzzle, place: Place) -> Html {
+  width = puzzle.board.extent().x * place.cell_size / cell_width
+  overhang = max(narrowest_caption - width, 0) / 2
+  (left, right) = (place.left - overhang, place.left + width + overhang)
+  baseline = place.top - 40
+  var pips = List<Html>()
+  for level in Level.all {
+    x = right - 9 - 26 * (Level.all.size - 1 - Int(level))
+    fill = if Int(level) <= Int(puzzle.grade) { "#1d2733" } else { "#fff" }
+    pips.push("<circle cx='{x}' cy='{baseline - 12}' r='8' fill='{fill}'/>")
+  }
+
+  """
+    <g class='caption' font-size='36'>
+    <text x='{left}' y='{baseline}' font-weight='bold'>No. {number}</text>
+    <text x='{right - 114}' y='{baseline}' text-anchor='end'>{puzzle.grade.name}</text>
+    <g stroke='#1d2733' stroke-width='2'>{pips}</g>
+    </g>
+
+    """
+}
+
+// Draws in the board's own units.
+fn figure(puzzle: Puzzle, kind: Kind, place: Place) -> Html {
+  // A puzzle's page gives nothing of its answer away.
+  claim if kind == :puzzles { shaded_fence never called }
+
+  var layers = List<Html>()
+  if puzzle.board.grid == :honeycomb { layers.push(guides(puzzle.board)) }
+  layers.push(dots(puzzle.board))
+  if kind == :keys { layers.push(shaded_fence(puzzle.board, puzzle.fence)) }
+  layers.push(numbers(puzzle.board, puzzle.clues))
+
+  scale = F64(place.cell_size) / F64(cell_width)
+  "<g class='board' transform='translate({place.left} {place.top}) scale({scale})'>\n{layers}</g>\n"
+}
+
+// From dots alone it's hard to see which six make a hexagon.
+fn guides(board: Board) -> Html {
+  path = board.edges
+    .map(edge => "M{pair(board.dots[edge.from].at)}L{pair(board.dots[edge.to].at)}")
+    .join("")
+  "<path d='{path}' fill='none' stroke='#e1e5ea' stroke-width='1.5'/>\n"
+}
+
+fn dots(board: Board) -> Html {
+  var circles = List<Html>()
+  for dot in board.dots {
+    circles.push("<circle cx='{dot.at.x}' cy='{dot.at.y}' r='4.5'/>")
+  }
+
+  "<g fill='#a3acb6'>{circles}</g>\n"
+}
+
+// One polygon is both the fence and its shading, so the two can't disagree.
+fn shaded_fence(board: Board, fence: Fence) -> Html {
+  points = fence.dots.map(dot => pair(board.dots[dot].at)).join(" ")
+  "<polygon points='{points}' fill='#cfe6dc' stroke='#1c5c4a' stroke-width='10' stroke-linejoin='round'/>\n"
+}
+
+fn numbers(board: Board, clues: Clues) -> Html {
+  var texts = List<Html>()
+  for index, cell in board.cells {
+    number = clues[index] else continue
+
+    // The baseline is lowered by half a digit, since not every viewer knows `dominant-baseline`.
+    texts.push("<text x='{cell.center.x}' y='{cell.center.y + 18}'>{number}</text>")
+  }
+
+  "<g font-size='50' text-anchor='middle'>{texts}</g>\n"
+}
+
+fn pair(point: Point) -> Text { "{point.x},{point.y}" }

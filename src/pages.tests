@@ -1,0 +1,28 @@
+import random
+import ./board { Grid }
+
+fn sample_page(grid: Grid) -> Page {
+  board = Board(grid, 5, 5)
+  var rng = random.new(1)
+  puzzles = [Puzzle.make(board, :easy, edit rng), Puzzle.make(board, :hard, edit rng)]
+  Page { number: 3, first_number: 7, layout: Layout { columns: 1, rows: 2 }, puzzles, seed: 42 }
+}
+
+test "a page names each puzzle and its grade, and shows just its numbers" {
+  page = sample_page(each(Grid.all))
+  svg = page.svg(each(Kind.all))
+  for words in ["page 3<", "Seed 42<", "No. 7<", ">easy<", "No. 8<", ">hard<"] {
+    expect svg.count(words) == 1
+  }
+
+  for number in 0..=6 {
+    expect svg.count(">{number}</text>")
+      == page.puzzles.sum(puzzle => puzzle.clues.count(clue => clue == number))
+  }
+}
+
+test "only the keys show the fences" {
+  page = sample_page(each(Grid.all))
+  expect page.svg(:puzzles).count("<polygon") == 0
+  expect page.svg(:keys).count("<polygon") == 2
+}
