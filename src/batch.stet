@@ -1,0 +1,69 @@
+// A numbered run of puzzles, divided into pages. The same batch always has the same puzzles.
+import parallel
+import random
+import ./board { Board, Grid }
+import ./layout { Layout }
+import ./pages { Kind, Page }
+import ./puzzle { Puzzle }
+import ./solver { Level }
+
+// A smaller board may have no puzzle of some level, and a larger one's cells would print at under
+// 6 mm.
+pub type Side = Int where 4 <= it <= 30
+
+pub type Count = Int where it >= 1, "must be at least 1"
+pub type Seed = Int where it >= 0, "can't be negative"
+
+pub data BoardSize { columns: Side, rows: Side }
+
+pub BoardSize is Shown {
+  fn text(self) -> Text { "{@columns}x{@rows}" }
+}
+
+pub BoardSize is FromText {
+  misfit = "must be like 7 or 10x8, with each side from 4 to 30"
+
+  fn read(text: Str) -> BoardSize? {
+    (columns, rows) = text.cut('x')
+    BoardSize { columns: try parse_side(columns), rows: try parse_side(rows else columns) }
+  }
+}
+
+fn parse_side(digits: Str) -> Side? { Side.of(try digits.parse_digits(10)) }
+
+// With no level, the puzzles take the levels in turn.
+pub data Batch { grid: Grid, size: BoardSize, level: Level?, count: Count, seed: Seed }
+
+pub fn Batch.page_count(self) -> Int { @count.ceil_div(@layout().capacity()) }
+
+// Makes the puzzles of one page. Pages and puzzles are both numbered from 1.
+pub fn Batch.page(self, number: Int) -> Page {
+  require 1 <= number <= @page_count()
+
+  layout = @layout()
+  earlier = (number - 1) * layout.capacity()
+  on_page = min(layout.capacity(), @count - earlier)
+  puzzles = parallel.filled_by(on_page, index => @puzzle(earlier + index + 1))
+  Page { number, first_number: earlier + 1, layout, puzzles, seed: @seed }
+}
+
+// The name has all that decides a page's contents. So batches can share a folder, and one never
+// replaces another's puzzles or keys.
+pub fn Batch.file_name(self, page: Int, kind: Kind) -> Text {
+  level = @level?.name else "mixed"
+  "{@grid.name}-{@size}-{level}-count{@count}-seed{@seed}-page{page.zero_pad(3)}-{kind.name}.svg"
+}
+
+fn Batch.puzzle(self, number: Int) -> Puzzle {
+  claim if @level is some(level) { result.grade == level }
+
+  level = @level else Level.all[(number - 1) % Level.all.size]
+
+  // The level is mixed in, or an easy puzzle's key would give away a hard one with the same seed.
+  var rng = random.stream(@seed, (number - 1) * Level.all.size + Int(level))
+  Puzzle.make(@board(), level, edit rng)
+}
+
+fn Batch.board(self) -> Board { Board(@grid, @size.columns, @size.rows) }
+
+fn Batch.layout(self) -> Layout { Layout.choose(@board().extent(), @count) }
