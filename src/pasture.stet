@@ -23,15 +23,32 @@ pub fn Pasture.is_winding(self, board: Board) -> Bool {
   3 * @is_fenced.count(it => it) >= 2 * board.dots.size
 }
 
-// Reshapes the fence around these cells. A move that shortens it is less likely, so it winds.
+// Reshapes the fence around these cells. A move that loses bends is less likely, so it winds.
 pub fn Pasture.stir(edit self, board: Board, cells: [Int], edit rng: Rng) {
   for _ in cells {
     cell = board.cells[cells[rng.below(cells.size)]]
     if not @can_flip(board, cell) { continue }
 
-    edges_lost = 2 * cell.sides.count(side => @is_fenced[side]) - cell.sides.size
-    if edges_lost <= 0 or rng.below(1 + edges_lost) == 0 { @flip(cell) }
+    bends_before = @bends_around(board, cell)
+    @flip(cell)
+    bends_lost = bends_before - @bends_around(board, cell)
+    if bends_lost > 0 and rng.below(1 + bends_lost) != 0 { @flip(cell) }
   }
+}
+
+fn Pasture.bends_around(self, board: Board, cell: Cell) -> Int {
+  cell.corners.count(corner => {
+    // The steps along the two fenced edges at a dot cancel out if the fence runs straight.
+    var x = 0, y = 0
+    for edge in board.dots[corner].edges {
+      if not @is_fenced[edge] { continue }
+      next = board.dots[board.edges[edge].other_end(corner)].at
+      x += next.x - board.dots[corner].at.x
+      y += next.y - board.dots[corner].at.y
+    }
+
+    x != 0 or y != 0
+  })
 }
 
 pub fn Pasture.fence(self, board: Board) -> Fence {

@@ -36,3 +36,16 @@ test "a fence reaches every corner of a large or a narrow board" {
     }
   }
 }
+
+test "a fence on squares bends at most of its dots" {
+  board = Board(:square, 12, 12)
+  var rng = random.new(each(1..=5))
+  places = Pasture.grow(board, edit rng).fence(board).dots.map(dot => board.dots[dot].at)
+  var bends = 0
+  for i, before in places {
+    after = places[(i + 2) % places.size]
+    if before.x != after.x and before.y != after.y { bends += 1 }
+  }
+
+  expect 100 * bends >= 60 * places.size
+}
