@@ -6,10 +6,10 @@ pub const page_width = 2100
 pub const page_height = 2790
 pub const margin = 150
 pub const header_height = 140
-pub const footer_height = 90
+pub const footer_height = 110
 pub const caption_height = 90
 
-const gap = 100
+const gap = 130
 const comfortable_cell = 80  // There's room for a pencil in a cell this wide.
 const largest_cell = 160
 

@@ -7,6 +7,7 @@ import ./puzzle { Puzzle }
 import ./solver { Clues, Level }
 
 const narrowest_caption = 460
+const backdrop_border = 22  // This is in a board's units.
 
 // The puzzles that share a page. The first of them has the number `first_number`.
 pub data Page { number: Int, first_number: Int, layout: Layout, puzzles: List<Puzzle>, seed: Int }
@@ -48,7 +49,7 @@ fn caption(number: Int, puzzle: Puzzle, place: Place) -> Html {
   width = puzzle.board.extent().x * place.cell_size / cell_width
   overhang = max(narrowest_caption - width, 0) / 2
   (left, right) = (place.left - overhang, place.left + width + overhang)
-  baseline = place.top - 40
+  baseline = place.top - 54
   var pips = List<Html>()
   for level in Level.all {
     x = right - 9 - 26 * (Level.all.size - 1 - Int(level))
@@ -71,7 +72,7 @@ fn figure(puzzle: Puzzle, kind: Kind, place: Place) -> Html {
   // A puzzle's page gives nothing of its answer away.
   claim if kind == :puzzles { shaded_fence never called }
 
-  var layers = List<Html>()
+  var layers: List<Html> = [backdrop(puzzle.board)]
   if puzzle.board.grid == :honeycomb { layers.push(guides(puzzle.board)) }
   layers.push(dots(puzzle.board))
   if kind == :keys { layers.push(shaded_fence(puzzle.board, puzzle.fence)) }
@@ -81,12 +82,19 @@ fn figure(puzzle: Puzzle, kind: Kind, place: Place) -> Html {
   "<g class='board' transform='translate({place.left} {place.top}) scale({scale})'>\n{layers}</g>\n"
 }
 
+// Without it, the dots of boards that are side by side look like one board.
+fn backdrop(board: Board) -> Html {
+  extent = board.extent()
+  (width, height) = (extent.x + 2 * backdrop_border, extent.y + 2 * backdrop_border)
+  "<rect x='{-backdrop_border}' y='{-backdrop_border}' width='{width}' height='{height}' rx='16' fill='#f6f5f0'/>\n"
+}
+
 // From dots alone it's hard to see which six make a hexagon.
 fn guides(board: Board) -> Html {
   path = board.edges
     .map(edge => "M{pair(board.dots[edge.from].at)}L{pair(board.dots[edge.to].at)}")
     .join("")
-  "<path d='{path}' fill='none' stroke='#e1e5ea' stroke-width='1.5'/>\n"
+  "<path d='{path}' fill='none' stroke='#d8dadb' stroke-width='2'/>\n"
 }
 
 fn dots(board: Board) -> Html {
@@ -95,13 +103,13 @@ fn dots(board: Board) -> Html {
     circles.push("<circle cx='{dot.at.x}' cy='{dot.at.y}' r='4.5'/>")
   }
 
-  "<g fill='#a3acb6'>{circles}</g>\n"
+  "<g fill='#9aa3ad'>{circles}</g>\n"
 }
 
 // One polygon is both the fence and its shading, so the two can't disagree.
 fn shaded_fence(board: Board, fence: Fence) -> Html {
   points = fence.dots.map(dot => pair(board.dots[dot].at)).join(" ")
-  "<polygon points='{points}' fill='#cfe6dc' stroke='#1c5c4a' stroke-width='10' stroke-linejoin='round'/>\n"
+  "<polygon points='{points}' fill='#bfdfd1' stroke='#1c5c4a' stroke-width='10' stroke-linejoin='round'/>\n"
 }
 
 fn numbers(board: Board, clues: Clues) -> Html {
