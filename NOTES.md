@@ -6,6 +6,8 @@
 - **May a deduction be a "what if"?** SPEC.md speaks of corners, counts and prematurely closed loops.
   The two upper levels also suppose one edge, and follow those same rules to a contradiction. They
   never nest such trials, and never keep a guess.
+- **How large may a board be?** SPEC.md gives no sizes. A side is 4 to 30 cells, so that every level
+  has puzzles, and a board fits one page with cells of at least 6 mm.
 
 ## Rules that must always hold
 1. The answer is one closed loop that never branches or touches itself.
@@ -14,3 +16,17 @@
 4. There's only one answer, so a loop that fits the numbers is the one in the key.
 5. The grade is honest: I get the level that I asked for, and the level below can't finish it.
 6. Every puzzle has its own key, with exactly the inside shaded, and its page gives nothing away.
+
+## Other rules
+- A fence passes through at least two thirds of the dots.
+- Each number is tried for removal once, in a random order, at every level. So an easy puzzle has
+  simpler steps than a hard one, but not many more numbers.
+- Every second row of a honeycomb is one cell shorter, and its edges are drawn as faint guides.
+- A page holds up to six puzzles, as long as their cells stay at least 8 mm wide. Its page of keys
+  has the same layout.
+- A puzzle depends only on the grid, size, level, seed and its own number, so a longer batch begins
+  with a shorter one.
+- A file's name has every option in it, so batches can share a folder. Repeating a batch replaces
+  its own files with the same contents.
+- A page's keys are saved before its puzzles.
+- The exit code is 2 for a wrong option, and 1 if a page can't be saved.
