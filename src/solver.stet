@@ -4,7 +4,6 @@
 // Each dot and each numbered cell is a "ring" of edges, with the ways in which those could still be
 // fenced. Deciding an edge narrows the ways of its rings, and an edge is decided once all the ways
 // of some ring agree about it.
-import arrays
 import ./board { Board }
 import ./ways { Slot, Ways }
 
@@ -110,9 +109,14 @@ fn Solver.link(edit self, from: Size, to: Size, shared: (Size, Size)) {
 fn Ring.ways_by_pair(self, pair: (Size, Size)) -> [Ways; 4] {
   first = @edges.find(pair.0) else panic("a cell's corner lies on two of its sides")
   second = @edges.find(pair.1) else panic("a cell's corner lies on two of its sides")
-  arrays.map([(false, false), (false, true), (true, false), (true, true)], ((a, b)) => {
-    Ways.with_slot(first, a).intersection(Ways.with_slot(second, b))
-  })
+  (first_on, first_off) = (Ways.with_slot(first, true), Ways.with_slot(first, false))
+  (second_on, second_off) = (Ways.with_slot(second, true), Ways.with_slot(second, false))
+  [
+    first_off.intersection(second_off),
+    first_off.intersection(second_on),
+    first_on.intersection(second_off),
+    first_on.intersection(second_on),
+  ]
 }
 
 fn Solver.is_open(self, edge: Size) -> Bool { @marks[edge] is none }
