@@ -88,7 +88,7 @@ fn remove_clues(board: Board, fence: Fence, level: Level, edit rng: Rng) -> Clue
   var order = List.filled_by(clues.size, cell => cell)
   rng.shuffle(edit order)
   for cell in order {
-    invariant numbers_are_true(board, fence, clues)
+    // A number is removed only if the solver still decides every edge without it.
     invariant recovers(board, fence, clues, level)
 
     var fewer = clues

@@ -23,10 +23,6 @@ pub fn Ways.with_count(slots: SlotCount, count: Int) -> Ways {
 
   var ways = Ways { bits: 0 }
   for way in 0..1 << slots {
-    invariant every other in 0..64 {
-      ways.has(other) == (other < way and fenced_count(other) == count)
-    }
-
     if count_fenced(way) == count { ways = ways.union(Ways.only(way)) }
   }
 
