@@ -23,3 +23,17 @@ test "cells fit together with no gaps, and their parts agree about each other" {
   expect board.edges.all(edge => 1 <= edge.cells.size <= 2)
   expect board.dots.all(dot => 2 <= dot.edges.size <= 4)
 }
+
+// Returns how many cells each row has, from the top down.
+fn row_lengths(board: Board) -> List<Int> {
+  var lengths = Map<Int, Int>()
+  for y in board.cells.map(cell => cell.center.y).sorted() { lengths.increment(y) }
+  lengths.values()
+}
+
+test "columns run across, and rows run down" {
+  expect row_lengths(Board(:square, 5, 4)) == [5, 5, 5, 5]
+  expect row_lengths(Board(:square, 4, 5)) == [4, 4, 4, 4, 4]
+  expect row_lengths(Board(:honeycomb, 5, 4)) == [5, 4, 5, 4]
+  expect row_lengths(Board(:honeycomb, 4, 5)) == [4, 3, 4, 3, 4]
+}

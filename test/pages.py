@@ -4,12 +4,23 @@
 All that this knows about a puzzle comes from the picture: it finds the edges and the cells from
 where the dots are, and counts the answers by a search of its own.
 """
-import math
 import os
 import subprocess
 import xml.etree.ElementTree as xml
+from collections import Counter
 
 SVG = "{http://www.w3.org/2000/svg}"
+LEVELS = ["easy", "medium", "hard", "expert"]
+
+# Where a cell's corners are, clockwise around its center.
+CORNERS = {
+    "square": [(-50, -50), (50, -50), (50, 50), (-50, 50)],
+    "honeycomb": [(0, -58), (50, -29), (50, 29), (0, 58), (-50, 29), (-50, -29)],
+}
+
+
+def edges_around(points):
+    return {frozenset(pair) for pair in zip(points, points[1:] + points[:1])}
 
 
 class Figure:
@@ -24,18 +35,18 @@ class Figure:
         }
         self.polygons = list(group.iter(SVG + "polygon"))
 
-        steps = [(100, 0), (0, 100)] if grid == "square" else [(0, 58), (50, 29), (-50, 29)]
-        self.edges = [
-            frozenset([(x, y), (x + right, y + down)])
-            for y, x in sorted((y, x) for x, y in self.dots)
-            for right, down in steps
-            if (x + right, y + down) in self.dots
-        ]
         self.sides = {}
-        for center in self.numbers:
-            corners = {dot for dot in self.dots if math.dist(dot, center) < 75}
-            self.sides[center] = [edge for edge in self.edges if edge <= corners]
-            assert len(self.sides[center]) == (4 if grid == "square" else 6)
+        for x, y in self.dots:
+            center = (x - CORNERS[grid][0][0], y - CORNERS[grid][0][1])
+            corners = [(center[0] + right, center[1] + down) for right, down in CORNERS[grid]]
+            if self.dots.issuperset(corners):
+                self.sides[center] = edges_around(corners)
+        self.edges = set().union(*self.sides.values())
+        assert set().union(*self.edges) == self.dots, "a dot belongs to no cell"
+        assert self.numbers.keys() <= self.sides.keys(), "a number is in no cell"
+
+    def row_lengths(self):
+        return [length for _, length in sorted(Counter(y for _, y in self.sides).items())]
 
     def fence(self):
         """Returns the edges of a key's polygon, and checks that they're one shaded loop."""
@@ -43,8 +54,8 @@ class Figure:
         assert polygon.get("fill") not in (None, "none")
         points = [tuple(map(int, point.split(","))) for point in polygon.get("points").split()]
         assert len(set(points)) == len(points) >= 4, "the loop touches itself"
-        fence = {frozenset(pair) for pair in zip(points, points[1:] + points[:1])}
-        assert fence <= set(self.edges), "the loop leaves the grid"
+        fence = edges_around(points)
+        assert fence <= self.edges, "the loop leaves the grid"
         return fence
 
     def answers(self):
@@ -75,7 +86,7 @@ class Figure:
                         marks[edge] = allowed[0]
                         changed.append(edge)
 
-            for edge in self.edges:
+            for edge in sorted(self.edges, key=sorted):
                 if edge not in marks:
                     branches = [marks | {edge: choice} for choice in choices(marks, edge)]
                     return [fence for branch in branches for fence in search(branch, [edge])]
@@ -102,20 +113,31 @@ def read_figures(path, grid):
     return [Figure(caption, board, grid) for caption, board in zip(captions, boards, strict=True)]
 
 
-def check(grid, size, levels, counts_answers):
-    folder = f"{grid}-{size}"
-    command = [os.environ["PROGRAM"], folder, "-g", grid, "-s", size, "-n", str(len(levels))]
+def check(grid, columns, rows, levels, counts_answers):
+    folder = f"{grid}-{columns}x{rows}"
+    options = f"-g {grid} -s {columns}x{rows} -n {len(levels)} --seed 1".split()
     if len(set(levels)) == 1:
-        command += ["--level", levels[0]]
-    subprocess.run(command + ["--seed", "1"], check=True, stdout=subprocess.DEVNULL)
+        options += ["--level", levels[0]]
+    printed = subprocess.check_output([os.environ["PROGRAM"], folder, *options], text=True)
 
-    puzzles, keys = [], []
-    for name in sorted(os.listdir(folder)):
-        figures = keys if name.endswith("-keys.svg") else puzzles
-        figures += read_figures(f"{folder}/{name}", grid)
+    puzzles, keys, listing = [], [], []
+    names = sorted(os.listdir(folder))
+    for keys_name, name in zip(names[::2], names[1::2], strict=True):
+        assert keys_name == name.replace("-puzzles.svg", "-keys.svg")
+        listing += [name, keys_name]
+        keys += read_figures(f"{folder}/{keys_name}", grid)
+        for puzzle in read_figures(f"{folder}/{name}", grid):
+            puzzles.append(puzzle)
+            title, grade = puzzle.caption
+            counts = f"{len(puzzle.numbers)} numbers in {len(puzzle.sides)} cells"
+            listing.append(f"  {title}: {grade}, {counts}")
+        assert len(puzzles) == len(keys), "a key is on another page than its puzzle"
+    assert printed.splitlines() == listing, "what's printed isn't what's on the pages"
 
+    row_lengths = [columns - (row % 2 if grid == "honeycomb" else 0) for row in range(rows)]
     for index, (level, puzzle, key) in enumerate(zip(levels, puzzles, keys, strict=True)):
         assert puzzle.caption == key.caption == [f"No. {index + 1}", level]
+        assert puzzle.row_lengths() == row_lengths, f"{folder} has another size"
         assert puzzle.dots == key.dots and puzzle.numbers == key.numbers
         assert not puzzle.polygons, "the puzzle shows its answer"
         fence = key.fence()
@@ -126,9 +148,10 @@ def check(grid, size, levels, counts_answers):
 
 
 for grid in ("square", "honeycomb"):
-    check(grid, "6", ["easy", "medium", "hard", "expert"] * 4, counts_answers=True)
-    check(grid, "4x30", ["easy", "medium", "hard", "expert"], counts_answers=False)
+    check(grid, 6, 6, LEVELS * 4, counts_answers=True)
+    check(grid, 4, 30, LEVELS, counts_answers=False)
+    check(grid, 30, 4, LEVELS, counts_answers=False)
 
 # This is the slowest puzzle that the limits allow.
-check("honeycomb", "30", ["expert"], counts_answers=False)
-check("square", "30", ["easy"], counts_answers=False)
+check("honeycomb", 30, 30, ["expert"], counts_answers=False)
+check("square", 30, 30, ["easy"], counts_answers=False)
