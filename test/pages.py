@@ -58,52 +58,67 @@ class Figure:
         assert fence <= self.edges, "the loop leaves the grid"
         return fence
 
-    def answers(self):
-        """Returns every loop that fits the numbers, by trying each edge both ways."""
-        rules = [([edge for edge in self.edges if dot in edge], (0, 2)) for dot in self.dots]
-        rules += [(self.sides[center], (number,)) for center, number in self.numbers.items()]
-        rules_of = {edge: [rule for rule in rules if edge in rule[0]] for edge in self.edges}
 
-        def can_hold(marks, edges, counts):
-            fenced = sum(marks.get(edge, False) for edge in edges)
-            undecided = sum(edge not in marks for edge in edges)
-            return any(fenced <= count <= fenced + undecided for count in counts)
+def count_loops(edges, numbered_sides):
+    """Counts the loops along `edges` that fit each (number, sides), with no deductions.
 
-        def choices(marks, edge):
-            allowed = []
-            for marks[edge] in (False, True):
-                if all(can_hold(marks, *rule) for rule in rules_of[edge]):
-                    allowed.append(marks[edge])
-            del marks[edge]
-            return allowed
+    It sweeps along the board and tries each edge both ways. Drawings that leave the same loose ends
+    and the same unmet numbers have the same futures, so they're counted together.
+    """
+    dots = set().union(*edges)
+    is_wide = max(x for x, _ in dots) > max(y for _, y in dots)
+    order = sorted(edges, key=lambda edge: sorted(dot if is_wide else dot[::-1] for dot in edge))
 
-        def search(marks, changed):
-            while changed:
-                for edge in {edge for edges, _ in rules_of[changed.pop()] for edge in edges}:
-                    if edge not in marks and len(allowed := choices(marks, edge)) < 2:
-                        if not allowed:
-                            return []
-                        marks[edge] = allowed[0]
-                        changed.append(edge)
+    loops, ahead = 0, set(edges)
+    drawings = Counter([(frozenset(), bytes(number for number, _ in numbered_sides))])
+    for edge in order:
+        ahead.remove(edge)
+        a, b = edge
+        passed_dots = edge.difference(*ahead)
+        room = {i: len(sides & ahead) for i, (_, sides) in enumerate(numbered_sides) if edge in sides}
+        extended = Counter()
 
-            for edge in sorted(self.edges, key=sorted):
-                if edge not in marks:
-                    branches = [marks | {edge: choice} for choice in choices(marks, edge)]
-                    return [fence for branch in branches for fence in search(branch, [edge])]
+        def keep(far_ends, unmet, count):
+            if passed_dots.isdisjoint(far_ends) and all(unmet[i] <= room[i] for i in room):
+                extended[frozenset(far_ends.items()), bytes(unmet)] += count
 
-            fence = {edge for edge in marks if marks[edge]}
-            return [fence] if is_connected(fence) else []
+        for (ends, numbers), count in drawings.items():
+            # A loose end maps to its strand's other end. A dot with two lines is its own far end.
+            far_ends, unmet = dict(ends), bytearray(numbers)
+            keep(without_full(far_ends, passed_dots), unmet, count)
+            if far_ends.get(a) == a or far_ends.get(b) == b or not all(unmet[i] for i in room):
+                continue
 
-        return search({}, list(self.edges))
+            for i in room:
+                unmet[i] -= 1
+            head, tail = far_ends.get(a, a), far_ends.get(b, b)
+            far_ends |= {a: a, b: b}
+            if head != b:
+                keep(without_full(far_ends | {head: tail, tail: head}, passed_dots), unmet, count)
+            elif not any(unmet) and not without_full(far_ends, dots):
+                loops += count
+
+        drawings = extended
+
+    return loops
 
 
-def is_connected(edges):
-    if not edges:
-        return False
-    reached = set(next(iter(edges)))
-    while more := [edge for edge in edges if len(edge & reached) == 1]:
-        reached.update(*more)
-    return all(edge <= reached for edge in edges)
+def without_full(far_ends, dots):
+    """Forgets those of `dots` that have two lines."""
+    return {dot: end for dot, end in far_ends.items() if dot != end or dot not in dots}
+
+
+def check_the_counter():
+    """Compares it with OEIS A140517, the number of cycles in a square grid."""
+    for size, loops in [(1, 1), (2, 13), (4, 9349), (6, 487150371)]:
+        cells = [
+            edges_around([(x, y), (x + 1, y), (x + 1, y + 1), (x, y + 1)])
+            for x in range(size)
+            for y in range(size)
+        ]
+        edges = set().union(*cells)
+        assert count_loops(edges, []) == loops
+        assert sum(count_loops(edges, [(number, cells[-1])]) for number in range(5)) == loops
 
 
 def read_figures(path, grid):
@@ -113,7 +128,7 @@ def read_figures(path, grid):
     return [Figure(caption, board, grid) for caption, board in zip(captions, boards, strict=True)]
 
 
-def check(grid, columns, rows, levels, counts_answers):
+def check(grid, columns, rows, levels, counts_answers=True):
     folder = f"{grid}-{columns}x{rows}"
     options = f"-g {grid} -s {columns}x{rows} -n {len(levels)} --seed 1".split()
     if len(set(levels)) == 1:
@@ -144,13 +159,18 @@ def check(grid, columns, rows, levels, counts_answers):
         for center, number in puzzle.numbers.items():
             assert number == sum(side in fence for side in puzzle.sides[center])
         if counts_answers:
-            assert puzzle.answers() == [fence], f"{folder}: No. {index + 1} has another answer"
+            numbered = [(number, puzzle.sides[center]) for center, number in puzzle.numbers.items()]
+            answers = count_loops(puzzle.edges, numbered)
+            assert answers == 1, f"{folder}: No. {index + 1} has {answers} answers"
 
 
+check_the_counter()
 for grid in ("square", "honeycomb"):
-    check(grid, 6, 6, LEVELS * 4, counts_answers=True)
-    check(grid, 4, 30, LEVELS, counts_answers=False)
-    check(grid, 30, 4, LEVELS, counts_answers=False)
+    check(grid, 6, 6, LEVELS * 4)
+    check(grid, 7, 7, LEVELS * 4)
+    check(grid, 8, 11, LEVELS)
+    check(grid, 4, 30, LEVELS)
+    check(grid, 30, 4, LEVELS)
 
 # This is the slowest puzzle that the limits allow.
 check("honeycomb", 30, 30, ["expert"], counts_answers=False)
