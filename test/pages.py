@@ -5,6 +5,7 @@ All that this knows about a puzzle comes from the picture: it finds the edges an
 where the dots are, and counts the answers by a search of its own.
 """
 import os
+import re
 import subprocess
 import xml.etree.ElementTree as xml
 from collections import Counter
@@ -17,6 +18,10 @@ CORNERS = {
     "square": [(-50, -50), (50, -50), (50, 50), (-50, 50)],
     "honeycomb": [(0, -58), (50, -29), (50, 29), (0, 58), (-50, 29), (-50, -29)],
 }
+
+
+def read_points(text):
+    return [(int(x), int(y)) for x, y in re.findall(r"(-?\d+),(-?\d+)", text)]
 
 
 def edges_around(points):
@@ -45,6 +50,13 @@ class Figure:
         assert set().union(*self.edges) == self.dots, "a dot belongs to no cell"
         assert self.numbers.keys() <= self.sides.keys(), "a number is in no cell"
 
+        # Guides along only some of the edges would mislead, or give the answer away.
+        strokes = "".join(path.get("d") for path in group.iter(SVG + "path"))
+        guides = Counter(
+            frozenset(read_points(stroke)) for stroke in strokes.split("M") if stroke
+        )
+        assert guides == Counter(self.edges if grid == "honeycomb" else [])
+
     def row_lengths(self):
         return [length for _, length in sorted(Counter(y for _, y in self.sides).items())]
 
@@ -52,7 +64,7 @@ class Figure:
         """Returns the edges of a key's polygon, and checks that they're one shaded loop."""
         [polygon] = self.polygons
         assert polygon.get("fill") not in (None, "none")
-        points = [tuple(map(int, point.split(","))) for point in polygon.get("points").split()]
+        points = read_points(polygon.get("points"))
         assert len(set(points)) == len(points) >= 4, "the loop touches itself"
         fence = edges_around(points)
         assert fence <= self.edges, "the loop leaves the grid"
