@@ -155,21 +155,28 @@ fn Solver.propagate(edit self) {
   while @dequeue() is some(ring) { @examine(ring) }
 }
 
-// Supposes this about an edge, follows the nearest consequences first, and then takes it all back.
+// Makes a trial, and then takes it all back.
 fn Solver.is_refuted(edit self, edge: Size, is_fenced: Bool, trial_length: Int) -> Bool {
   (decided_count, strand_count) = (@decided_count, @strand_count)
   @undos.clear()
 
   var is_refuted = false
-  {
-    @decide(edge, is_fenced)
-    while @decided_count <= decided_count + trial_length and @dequeue() is some(ring) {
-      @examine(ring)
-    }
-  } catch _ {
-    is_refuted = true
-  }
+  @suppose(edge, is_fenced, trial_length) catch _ { is_refuted = true }
 
+  @take_back()
+  @decided_count = decided_count
+  @strand_count = strand_count
+  is_refuted
+}
+
+// Supposes this about an edge, and follows the nearest consequences first.
+fn Solver.suppose(edit self, edge: Size, is_fenced: Bool, trial_length: Int) {
+  limit = @decided_count + trial_length
+  @decide(edge, is_fenced)
+  while @decided_count <= limit and @dequeue() is some(ring) { @examine(ring) }
+}
+
+fn Solver.take_back(edit self) {
   while @dequeue() is not none {}
   while @undos.pop() is some(undo) {
     match undo {
@@ -178,10 +185,6 @@ fn Solver.is_refuted(edit self, edge: Size, is_fenced: Bool, trial_length: Int) 
       :far_end(dot, far_end) => @far_ends[dot] = far_end
     }
   }
-
-  @decided_count = decided_count
-  @strand_count = strand_count
-  is_refuted
 }
 
 fn Solver.examine(edit self, ring: Size) {

@@ -1,6 +1,8 @@
 import random
 import ./board { Grid }
 import ./model
+import ./pencil { Pencil }
+import ./puzzle { Puzzle }
 
 // Reads rows such as "3. .1", where a dot is a cell with no number.
 fn read_puzzle(grid: Grid, text: Str) -> (Board, Clues) {
@@ -125,4 +127,106 @@ test "every deduction holds for every loop that fits the numbers" {
   }
 
   expect solved >= 100 and impossible >= 50
+}
+
+// The rest of these tests hold the levels to README.md's words, on puzzles of the default size.
+fn default_puzzle(grid: Grid, grade: Level, seed: Int) -> Puzzle {
+  var rng = random.new(seed)
+  Puzzle.make(Board(grid, 7, 7), grade, edit rng)
+}
+
+fn outcome_of(marks: [Bool?]) -> Outcome {
+  open_edges = List.filled_by(marks.size, edge => Size(edge)).filter(edge => marks[edge] is none)
+  if open_edges.is_empty() { :solved(marks.map(mark => mark == true)) } else { :stuck(open_edges) }
+}
+
+test "easy and medium decide exactly the edges that their rules do" {
+  set_time_limit(120s)
+  puzzle = default_puzzle(each(Grid.all), each(Level.easy, Level.medium, Level.hard), each(1..=4))
+  for (level, carries_corners) in [(Level.easy, false), (Level.medium, true)] {
+    var pencil = Pencil(puzzle.board, puzzle.clues, carries_corners)
+    expect not pencil.finds_contradiction()
+    expect solve(puzzle.board, puzzle.clues, level) == outcome_of(pencil.marks)
+    expect pencil.marks.has(none) == (Int(level) < Int(puzzle.grade))
+  }
+}
+
+type Trial = refuted(length: Int) | cut_short | harmless
+
+// A trial finishes the dot or the cell that it's at, so it may pass its length by a few edges.
+const overshoot = 6
+
+// Makes one trial on a copy of the solver, and has the pencil judge how that ended.
+fn judged_trial(solver: Solver, pencil: Pencil, edge: Size, is_fenced: Bool, about: Int) -> Trial {
+  var trial = copy solver, judge = copy pencil, is_refuted = false
+  trial.suppose(edge, is_fenced, about) catch _ { is_refuted = true }
+  judge.marks[edge] = is_fenced
+  length = judge.open_count() - trial.marks.count(mark => mark is none)
+
+  if is_refuted {
+    expect length <= about + overshoot
+    judge.may_mark = trial.marks.map(mark => mark is not none)
+    expect judge.finds_contradiction()
+    return :refuted(length)
+  }
+
+  // The pencil takes equally near edges in another order, so it's given only half the length.
+  expect not judge.finds_contradiction(within_edges: about / 2)
+  if not judge.finds_contradiction() { return :harmless }
+  expect length >= about
+  :cut_short
+}
+
+test "hard looks about 8 edges ahead, and expert about 32" {
+  set_time_limit(120s)
+  grid = each(Grid.all)
+  puzzles =
+    List.filled_by(12, seed => default_puzzle(grid, if seed < 3 { :hard } else { :expert }, seed))
+  for (level, about) in [(Level.hard, 8), (Level.expert, 32)] {
+    var trials = List<Trial>()
+    for puzzle in puzzles {
+      outcome = solve_by_judged_trials(puzzle.board, puzzle.clues, about, edit trials)
+      expect outcome == solve(puzzle.board, puzzle.clues, level)
+      expect (outcome is :stuck(_)) == (Int(level) < Int(puzzle.grade))
+
+      // With a number less, an expert is stuck too, and where shows how far it looks.
+      var fewer = copy puzzle.clues
+      fewer[fewer.find_where(clue => clue is not none) else panic("no numbers")] = none
+      expect solve_by_judged_trials(puzzle.board, fewer, about, edit trials)
+        == solve(puzzle.board, fewer, level)
+    }
+
+    // These puzzles reach the limit from both sides.
+    expect trials.has(:refuted(about)) and trials.has(:cut_short)
+  }
+}
+
+// Only the pencil's marks are returned, and it only takes a trial's word once it has judged it.
+fn solve_by_judged_trials(
+  board: Board,
+  clues: Clues,
+  about: Int,
+  edit trials: List<Trial>,
+) -> Outcome {
+  var solver = Solver(board, clues, :medium), pencil = Pencil(board, clues, carries_corners: true)
+  solver.propagate()
+  expect not pencil.finds_contradiction()
+  loop {
+    open_count = pencil.open_count()
+    for edge in 0..board.edges.size {
+      for is_fenced in [true, false] {
+        if pencil.marks[edge] is not none { continue }
+        trial = judged_trial(solver, pencil, edge, is_fenced, about)
+        trials.push(trial)
+        if trial is not :refuted(_) { continue }
+
+        solver.decide(edge, not is_fenced)
+        solver.propagate()
+        pencil.marks[edge] = not is_fenced
+        expect not pencil.finds_contradiction() and pencil.marks == solver.marks
+      }
+    }
+
+    if pencil.open_count() == open_count { return outcome_of(pencil.marks) }
+  }
 }
