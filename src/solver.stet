@@ -25,7 +25,7 @@ pub type Outcome = solved(is_fenced: List<Bool>) | stuck(open_edges: List<Size>)
 
 type Contradiction {}
 
-type Ring { edges: read List<Size>, ways: Ways, links: List<Link> = [], is_queued: Bool = false }
+type Ring { edges: read List<Size>, links: List<Link> = [] }
 type Seat { ring: Size, slot: Slot }
 
 // A cell and the dot at one of its corners share two edges, which can be fenced in four ways. For
@@ -41,7 +41,9 @@ type Solver {
   rings: List<Ring> = [],        // The dots come first, so a dot's index is also its ring's.
   seats: List<List<Seat>>,       // For each edge, where it is in each of its rings.
   queue: Deque<Size> = Deque(),  // The rings that have changed since they were last examined.
-  marks: List<Bool?>,            // For each edge, whether it's fenced, or none while it's open.
+  is_queued: List<Bool> = [],
+  ways: List<Ways> = [],  // For each ring, the ways that are still possible.
+  marks: List<Bool?>,     // For each edge, whether it's fenced, or none while it's open.
   decided_count: Int = 0,
   strand_count: Int = 0,  // How many separate pieces of fence there are.
   far_ends: List<Size>,   // For a dot that ends a strand, its other end. For a bare dot, itself.
@@ -93,7 +95,9 @@ fn Solver.add_ring(edit self, edges: read List<Size>, ways: Ways) -> Size {
   from edges
 
   ring = @rings.size
-  @rings.push(Ring { edges, ways })
+  @rings.push(Ring { edges })
+  @ways.push(ways)
+  @is_queued.push(false)
   for slot, edge in edges { @seats[edge].push(Seat { ring, slot }) }
   @enqueue(ring)
   ring
@@ -122,12 +126,12 @@ fn Ring.ways_by_pair(self, pair: (Size, Size)) -> [Ways; 4] {
 fn Solver.is_open(self, edge: Size) -> Bool { @marks[edge] is none }
 
 fn Solver.enqueue(edit self, ring: Size) {
-  if not replace(edit @rings[ring].is_queued, true) { @queue.push_back(ring) }
+  if not replace(edit @is_queued[ring], true) { @queue.push_back(ring) }
 }
 
 fn Solver.dequeue(edit self) -> Size? {
   ring = try @queue.pop_front()
-  @rings[ring].is_queued = false
+  @is_queued[ring] = false
   ring
 }
 
@@ -180,7 +184,7 @@ fn Solver.take_back(edit self) {
   while @dequeue() is not none {}
   while @undos.pop() is some(undo) {
     match undo {
-      :ways(ring, ways) => @rings[ring].ways = ways
+      :ways(ring, ways) => @ways[ring] = ways
       :mark(marked) => @marks[marked] = none
       :far_end(dot, far_end) => @far_ends[dot] = far_end
     }
@@ -190,34 +194,42 @@ fn Solver.take_back(edit self) {
 fn Solver.examine(edit self, ring: Size) {
   for slot in 0..@rings[ring].edges.size {
     edge = @rings[ring].edges[slot]
-    if @is_open(edge) and @rings[ring].ways.verdict(slot) is some(is_fenced) {
-      @decide(edge, is_fenced)
-    }
+    if @is_open(edge) and @ways[ring].verdict(slot) is some(is_fenced) { @decide(edge, is_fenced) }
   }
 
   for i in 0..@rings[ring].links.size {
     link = @rings[ring].links[i]
-    var allowed = @rings[link.ring].ways
-    for pair in 0..4 {
-      if @rings[ring].ways.intersection(link.here[pair]).is_empty() {
-        allowed = allowed.without(link.there[pair])
-      }
-    }
-
-    @narrow(link.ring, allowed)
+    @narrow(link.ring, link.carry(@ways[ring], @ways[link.ring]))
   }
 }
 
-fn Solver.narrow(edit self, ring: Size, allowed: Ways) {
-  ways = @rings[ring].ways.intersection(allowed)
-  if ways.is_empty() { fail Contradiction {} }
-  if ways == @rings[ring].ways { return }
+// Returns the other ring's ways that agree with one of this ring's about the shared edges.
+fn Link.carry(self, here: Ways, there: Ways) -> Ways {
+  var allowed = there
+  for pair in 0..4 {
+    if here.intersection(@here[pair]).is_empty() { allowed = allowed.without(@there[pair]) }
+  }
 
-  @undos.push(:ways(ring, replace(edit @rings[ring].ways, ways)))
+  allowed
+}
+
+fn Solver.narrow(edit self, ring: Size, allowed: Ways) {
+  ways = @ways[ring].intersection(allowed)
+  if ways.is_empty() { fail Contradiction {} }
+  if ways == @ways[ring] { return }
+
+  @undos.push(:ways(ring, replace(edit @ways[ring], ways)))
   @enqueue(ring)
 }
 
 fn Solver.decide(edit self, edge: Size, is_fenced: Bool) {
+  @mark(edge, is_fenced)
+
+  // This has to come last, since it relies on the dots' rings to have refused a branch.
+  if is_fenced { @extend_strand(edge) }
+}
+
+fn Solver.mark(edit self, edge: Size, is_fenced: Bool) {
   @marks[edge] = is_fenced
   @decided_count += 1
   @undos.push(:mark(edge))
@@ -225,29 +237,36 @@ fn Solver.decide(edit self, edge: Size, is_fenced: Bool) {
     seat = @seats[edge][i]
     @narrow(seat.ring, Ways.with_slot(seat.slot, is_fenced))
   }
-
-  // This has to come last, since it relies on the dots' rings to have refused a branch.
-  if is_fenced { @extend_strand(edge) }
 }
 
 // Joins a newly fenced edge to the strands at its ends, and keeps them from closing too early.
 fn Solver.extend_strand(edit self, edge: Size) {
   (from, to) = (@board.edges[edge].from, @board.edges[edge].to)
   (head, tail) = (@far_ends[from], @far_ends[to])
-  if head == to {
-    if not @may_close_with(edge) { fail Contradiction {} }
-    for other in 0..@marks.size {
-      if @is_open(other) { @decide(other, false) }
-    }
+  if head == to { return @close_loop(edge) }
 
-    return
-  }
-
-  @strand_count += 1 - Int(head != from) - Int(tail != to)
-  @undos.push(:far_end(head, replace(edit @far_ends[head], tail)))
-  @undos.push(:far_end(tail, replace(edit @far_ends[tail], head)))
+  @join_strands(edge)
   if @board.edge_between(head, tail) is some(gap) and @is_open(gap) and not @may_close_with(gap) {
-    @decide(gap, false)
+    @mark(gap, false)
+  }
+}
+
+fn Solver.join_strands(edit self, edge: Size) {
+  (from, to) = (@board.edges[edge].from, @board.edges[edge].to)
+  (head, tail) = (@far_ends[from], @far_ends[to])
+  @strand_count += 1 - Int(head != from) - Int(tail != to)
+  @set_far_end(head, tail)
+  @set_far_end(tail, head)
+}
+
+fn Solver.set_far_end(edit self, dot: Size, far_end: Size) {
+  @undos.push(:far_end(dot, replace(edit @far_ends[dot], far_end)))
+}
+
+fn Solver.close_loop(edit self, edge: Size) {
+  if not @may_close_with(edge) { fail Contradiction {} }
+  for other in 0..@marks.size {
+    if @is_open(other) { @mark(other, false) }
   }
 }
 

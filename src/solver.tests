@@ -58,6 +58,7 @@ test "a trial leaves nothing behind" {
     if not solver.is_open(edge) { continue }
     for is_fenced in [true, false] { _ = solver.is_refuted(edge, is_fenced, 32) }
     expect solver.rings == before.rings and solver.marks == before.marks
+    expect solver.ways == before.ways and solver.is_queued == before.is_queued
     expect solver.far_ends == before.far_ends and solver.strand_count == before.strand_count
     expect solver.decided_count == before.decided_count and solver.queue.is_empty()
   }
