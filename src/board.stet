@@ -26,6 +26,16 @@ pub type Board {
   pub readonly edges: List<Edge> = [],
   pub readonly dots: List<Dot> = [],
 }
+  claim every edge in @edges { edge.from < @dots.size and edge.to < @dots.size }
+  // A dot lists just the edges that end at it, once each.
+  claim every dot in 0..@dots.size {
+    every edge: Size { @dots[dot].edges.has(edge) == ends_at(@edges, edge, dot) }
+  }
+  claim every dot in @dots { dot.edges.all_distinct(edge => edge) }
+
+pub spec fn ends_at(edges: [Edge], edge: Int, dot: Int) -> Bool {
+  0 <= edge < edges.size and (edges[edge].from == dot or edges[edge].to == dot)
+}
 
 // Every second row of a honeycomb is one cell shorter, so that its left and right borders match.
 pub fn Board.new(grid: Grid, columns: Int, rows: Int) -> Board {
@@ -75,6 +85,8 @@ fn Board.add_cell(edit self, center: Point, take corners: List<Size>) {
 }
 
 fn Board.add_edge(edit self, from: Size, to: Size) -> Size {
+  require from != to
+
   edge = @edges.size
   @edges.push(Edge { from, to, cells: [] })
   @dots[from].edges.push(edge)

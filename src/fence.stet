@@ -5,7 +5,7 @@ import ./board { Board }
 // the first.
 pub data Fence { dots: List<Size>, edges: List<Size> }
 
-spec fn joins(board: Board, edge: Int, a: Int, b: Int) -> Bool {
+pub spec fn joins(board: Board, edge: Int, a: Int, b: Int) -> Bool {
   board.edges.get(edge) is some(ends)
     and ((ends.from == a and ends.to == b) or (ends.from == b and ends.to == a))
 }

@@ -4,6 +4,7 @@ import random { Rng }
 import ./board { Board }
 import ./fence { Fence }
 import ./pasture { Pasture }
+import ./proofs/loops
 import ./solver { Clues, Level }
 
 pub type Puzzle {
@@ -13,6 +14,8 @@ pub type Puzzle {
   pub readonly grade: Level,
 }
   claim @fence.is_one_loop(@board)
+  // The answer has no loose end, branch or crossing.
+  claim every dot in @board.dots { dot.edges.count(edge => @fence.edges.has(edge)) is 0 | 2 }
   claim numbers_are_true(@board, @fence, @clues)
   claim recovers(@board, @fence, @clues, @grade)
   claim not is_easier_than(@board, @clues, @grade)
@@ -44,6 +47,7 @@ pub fn Puzzle.make(board: Board, level: Level, edit rng: Rng) -> Puzzle {
     fence = grow_solvable_fence(board, level, edit rng) else continue
     clues = remove_clues(board, fence, level, edit rng)
     if not is_easier_than(board, clues, level) {
+      proof loops.dots_have_two_lines_or_none(board, fence)
       return Puzzle { board, fence, clues, grade: level }
     }
   }

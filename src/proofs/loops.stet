@@ -1,0 +1,102 @@
+// What's true of every loop: a dot has two of its lines or none, and it's all in one piece.
+import /src/board { Board, ends_at }
+import /src/fence { Fence, joins }
+
+// Returns the edges by which the loop reaches and leaves its `i`th dot.
+spec fn edges_beside(fence: Fence, i: Int) -> [Size] {
+  if not (0 <= i < fence.edges.size) { return [] }
+  [fence.edges[if i == 0 { fence.edges.size - 1 } else { i - 1 }], fence.edges[i]]
+}
+
+spec fn edges_at(fence: Fence, dot: Int) -> [Size] {
+  edges_beside(fence, fence.dots.find_where(it => it == dot) else -1)
+}
+
+proof fn two_edges_or_none(board: Board, fence: Fence, dot: Int) {
+  require fence.is_one_loop(board)
+
+  spec here = edges_at(fence, dot)
+  claim here.size == 0 or (here.size == 2 and here[0] != here[1])
+  claim every edge in here { fence.edges.has(edge) and ends_at(board.edges, edge, dot) }
+  claim every edge in fence.edges {
+    if ends_at(board.edges, edge, dot) { here.has(edge) }
+  }
+}
+
+proof fn filter_is_distinct(edges: [Size], keep: fn(Size) -> Bool) {
+  require edges.all_distinct(edge => edge)
+  claim edges.filter(keep).all_distinct(edge => edge)
+}
+
+pub proof fn dots_have_two_lines_or_none(board: Board, fence: Fence) {
+  require fence.is_one_loop(board)
+  claim every i, dot in board.dots { dot.edges.count(edge => fence.edges.has(edge)) is 0 | 2 } by {
+    dot_has_two_lines_or_none(board, fence, i)
+  }
+}
+
+proof fn dot_has_two_lines_or_none(board: Board, fence: Fence, dot: Int) {
+  require fence.is_one_loop(board), 0 <= dot < board.dots.size
+  claim board.dots[dot].edges.count(edge => fence.edges.has(edge)) is 0 | 2
+
+  lines = board.dots[dot].edges.filter(edge => fence.edges.has(edge))
+  two_edges_or_none(board, fence, dot)
+  filter_is(board.dots[dot].edges, edge => fence.edges.has(edge))
+  filter_is_distinct(board.dots[dot].edges, edge => fence.edges.has(edge))
+  pigeonhole(lines, edge => edge, edges_at(fence, dot))
+  pigeonhole(edges_at(fence, dot), edge => edge, lines)
+}
+
+// Whether these lines are some of the loop's, each drawn once.
+pub spec fn is_part_of(lines: [Size], fence: Fence) -> Bool {
+  lines.all_distinct(edge => edge) and every edge in lines { fence.edges.has(edge) }
+}
+
+pub spec fn lines_at(board: Board, lines: [Size], dot: Int) -> Int {
+  claim result >= 0
+
+  lines.count(edge => ends_at(board.edges, edge, dot))
+}
+
+pub proof fn never_branches(board: Board, fence: Fence, lines: [Size], dot: Int) {
+  require fence.is_one_loop(board), is_part_of(lines, fence)
+  claim lines_at(board, lines, dot) <= 2
+
+  two_edges_or_none(board, fence, dot)
+  filter_is(lines, edge => ends_at(board.edges, edge, dot))
+  filter_is_distinct(lines, edge => ends_at(board.edges, edge, dot))
+  pigeonhole(
+    lines.filter(edge => ends_at(board.edges, edge, dot)),
+    edge => edge,
+    edges_at(fence, dot),
+  )
+}
+
+// If no edge of the loop leads out of a group of dots, then all of the loop is in it, or none.
+pub proof fn is_one_piece(board: Board, fence: Fence, is_in: fn(Int) -> Bool) {
+  require fence.is_one_loop(board)
+  require every edge in fence.edges {
+    if edge < board.edges.size { is_in(board.edges[edge].from) == is_in(board.edges[edge].to) }
+  }
+
+  claim every edge in fence.edges {
+    edge < board.edges.size and is_in(board.edges[edge].from) == is_in(fence.dots[0])
+  }
+
+  prove every i in 0..fence.dots.size - 1 { is_in(fence.dots[i]) == is_in(fence.dots[i + 1]) } by {
+    prove joins(board, fence.edges[i], fence.dots[i], fence.dots[i + 1])
+  }
+
+  prove every i in 0..fence.dots.size { is_in(fence.dots[i]) == is_in(fence.dots[0]) } by {
+    same_as_first(fence.dots, is_in, i)
+  }
+
+  prove every i in 0..fence.edges.size { ends_at(board.edges, fence.edges[i], fence.dots[i]) }
+}
+
+proof fn same_as_first(dots: [Size], is_in: fn(Int) -> Bool, at: Int) {
+  require 0 <= at < dots.size, every i in 0..dots.size - 1 { is_in(dots[i]) == is_in(dots[i + 1]) }
+  claim is_in(dots[at]) == is_in(dots[0])
+
+  if at > 0 { same_as_first(dots, is_in, at - 1) }
+}
