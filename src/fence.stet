@@ -22,6 +22,17 @@ pub spec fn Fence.is_one_loop(self, board: Board) -> Bool {
     })
 }
 
+pub spec fn numbers_are_true(board: Board, fence: Fence, clues: [Int?]) -> Bool {
+  clues.size == board.cells.size and every i in 0..clues.size {
+    clues[i] is none or clues[i] == some(board.cells[i].sides.count(side => fence.edges.has(side)))
+  }
+}
+
+pub spec fn Fence.is_answer(self, board: Board, clues: [Int?]) -> Bool {
+  opaque
+  @is_one_loop(board) and numbers_are_true(board, self, clues)
+}
+
 // Walks along the fenced edges, and returns none unless they're all one loop.
 pub fn trace(board: Board, is_fenced: [Bool]) -> Fence? {
   claim if result is some(fence) { fence.is_one_loop(board) }

@@ -2,7 +2,7 @@
 // without.
 import random { Rng }
 import ./board { Board }
-import ./fence { Fence }
+import ./fence { Fence, numbers_are_true }
 import ./pasture { Pasture }
 import ./proofs/loops
 import ./solver { Clues, Level }
@@ -19,12 +19,12 @@ pub type Puzzle {
   claim numbers_are_true(@board, @fence, @clues)
   claim recovers(@board, @fence, @clues, @grade)
   claim not is_easier_than(@board, @clues, @grade)
-
-spec fn numbers_are_true(board: Board, fence: Fence, clues: [Int?]) -> Bool {
-  clues.size == board.cells.size and every i in 0..clues.size {
-    clues[i] is none or clues[i] == some(board.cells[i].sides.count(side => fence.edges.has(side)))
+  // Any loop that fits the numbers is the one in the key.
+  claim every other: Fence {
+    if other.is_answer(@board, @clues) {
+      every edge in 0..@board.edges.size { other.edges.has(edge) == @fence.edges.has(edge) }
+    }
   }
-}
 
 // Whether the solver decides every edge, and so finds just this fence.
 fn recovers(board: Board, fence: Fence, clues: Clues, level: Level) -> Bool {
@@ -48,6 +48,7 @@ pub fn Puzzle.make(board: Board, level: Level, edit rng: Rng) -> Puzzle {
     clues = remove_clues(board, fence, level, edit rng)
     if not is_easier_than(board, clues, level) {
       proof loops.dots_have_two_lines_or_none(board, fence)
+      prove fence.is_answer(board, clues)
       return Puzzle { board, fence, clues, grade: level }
     }
   }

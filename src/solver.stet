@@ -4,8 +4,13 @@
 // Each dot and each numbered cell is a "ring" of edges, with the ways in which those could still be
 // fenced. Deciding an edge narrows the ways of its rings, and an edge is decided once all the ways
 // of some ring agree about it.
+part proofs/soundness
+
 import ./board { Board }
-import ./ways { Slot, Ways }
+import ./fence { Fence, joins }
+import ./proofs/loops
+import ./proofs/strands
+import ./ways { Slot, Way, Ways, way_of }
 
 // At every level, a number is read together with the dots at its corners. A level that chains
 // corners also carries what a number says about a corner on to the other cells there. A level with
@@ -48,10 +53,23 @@ type Solver {
   strand_count: Int = 0,  // How many separate pieces of fence there are.
   far_ends: List<Size>,   // For a dot that ends a strand, its other end. For a bare dot, itself.
   undos: List<Undo> = [],
+  lines: ProofOnly<List<Size>> = proof_only([]),  // The strands' edges, oldest first.
 }
 
 pub fn solve(board: Board, clues: Clues, level: Level) -> Outcome {
   require clues.size == board.cells.size
+
+  // No loop that fits the numbers is ever ruled out, so a solution is the only one.
+  claim every answer: Fence {
+    if answer.is_answer(board, clues) {
+      match result {
+        :solved(is_fenced) => is_fenced.size == board.edges.size
+          and every edge in 0..is_fenced.size { is_fenced[edge] == answer.edges.has(edge) }
+        :stuck(_) => true
+        :impossible => false
+      }
+    }
+  }
 
   var solver = Solver(board, clues, level)
   solver.deduce(level) catch _ { return :impossible }
@@ -59,11 +77,22 @@ pub fn solve(board: Board, clues: Clues, level: Level) -> Outcome {
   open_edges =
     List.filled_by(board.edges.size, edge => Size(edge)).filter(edge => solver.is_open(edge))
   if not open_edges.is_empty() { return :stuck(open_edges) }
+  prove every answer: Fence {
+    if solver.admits(answer) { solver.strand_count > 0 }
+  } by {
+    has_a_strand(solver, answer)
+  }
+
   if solver.strand_count == 0 { return :impossible }
   :solved(solver.marks.map(mark => mark == true))
 }
 
 fn Solver.new(board: read Board, clues: read Clues, level: Level) -> Solver {
+  claim result.board == board
+  claim every answer: Fence {
+    if answer.is_answer(board, clues) { result.admits(answer) }
+  }
+
   var solver = Solver {
     board,
     clues,
@@ -74,14 +103,32 @@ fn Solver.new(board: read Board, clues: read Clues, level: Level) -> Solver {
 
   // The fence passes through a dot once, or not at all.
   for dot in board.dots {
+    invariant every answer: Fence {
+      if answer.is_answer(board, clues) { solver.allows(answer) }
+    }
+
+    prove every answer: Fence {
+      if answer.is_answer(board, clues) { dot.edges.count(edge => answer.edges.has(edge)) is 0 | 2 }
+    } by {
+      loops.dots_have_two_lines_or_none(board, answer)
+    }
+
     slots = dot.edges.size
     _ = solver.add_ring(dot.edges, Ways.with_count(slots, 0).union(Ways.with_count(slots, 2)))
   }
 
   for index, cell in board.cells {
+    invariant every answer: Fence {
+      if answer.is_answer(board, clues) { solver.allows(answer) }
+    }
+
     number = clues[index] else continue
     ring = solver.add_ring(cell.sides, Ways.with_count(cell.sides.size, number))
     for i, dot in cell.corners {
+      invariant every answer: Fence {
+        if answer.is_answer(board, clues) { solver.allows(answer) }
+      }
+
       shared = (cell.sides[(i + cell.sides.size - 1) % cell.sides.size], cell.sides[i])
       solver.link(dot, ring, shared)
       if level.chains_corners { solver.link(ring, dot, shared) }
@@ -93,6 +140,9 @@ fn Solver.new(board: read Board, clues: read Clues, level: Level) -> Solver {
 
 fn Solver.add_ring(edit self, edges: read List<Size>, ways: Ways) -> Size {
   from edges
+  claim every answer: Fence {
+    if (old self).allows(answer) and ways.has(way_of(edges, answer.edges)) { @allows(answer) }
+  }
 
   ring = @rings.size
   @rings.push(Ring { edges })
@@ -105,12 +155,23 @@ fn Solver.add_ring(edit self, edges: read List<Size>, ways: Ways) -> Size {
 
 // Lets what's known at one ring narrow another, with which it shares two edges.
 fn Solver.link(edit self, from: Size, to: Size, shared: (Size, Size)) {
+  claim every answer: Fence {
+    if (old self).allows(answer) { @allows(answer) }
+  }
+
   here = @rings[from].ways_by_pair(shared)
   there = @rings[to].ways_by_pair(shared)
   @rings[from].links.push(Link { ring: to, here, there })
 }
 
 fn Ring.ways_by_pair(self, pair: (Size, Size)) -> [Ways; 4] {
+  claim every answer: Fence {
+    every i in 0..4 {
+      result[i].has(way_of(@edges, answer.edges))
+        == (i == 2 * Int(answer.edges.has(pair.0)) + Int(answer.edges.has(pair.1)))
+    }
+  }
+
   first = @edges.find(pair.0) else panic("a cell's corner lies on two of its sides")
   second = @edges.find(pair.1) else panic("a cell's corner lies on two of its sides")
   (first_on, first_off) = (Ways.with_slot(first, true), Ways.with_slot(first, false))
@@ -136,14 +197,26 @@ fn Solver.dequeue(edit self) -> Size? {
 }
 
 fn Solver.deduce(edit self, level: Level) {
+  claim every answer: Fence {
+    if (old self).admits(answer) { succeeds and @admits(answer) }
+  }
+
   @propagate()
   if level.trial_length == 0 { return }
 
   // Goes round the edges until a whole round has decided nothing.
   var edge = 0, left_to_try = @marks.size
   while left_to_try > 0 {
+    invariant every answer: Fence {
+      if (old self).admits(answer) { @admits(answer) }
+    }
+
     left_to_try -= 1
     for is_fenced in [true, false] {
+      invariant every answer: Fence {
+        if (old self).admits(answer) { @admits(answer) }
+      }
+
       if @is_open(edge) and @is_refuted(edge, is_fenced, level.trial_length) {
         @decide(edge, not is_fenced)
         @propagate()
@@ -156,12 +229,25 @@ fn Solver.deduce(edit self, level: Level) {
 }
 
 fn Solver.propagate(edit self) {
+  claim every answer: Fence {
+    if (old self).admits(answer) { succeeds and @admits(answer) }
+  }
+
   while @dequeue() is some(ring) { @examine(ring) }
 }
 
 // Makes a trial, and then takes it all back.
 fn Solver.is_refuted(edit self, edge: Size, is_fenced: Bool, trial_length: Int) -> Bool {
+  proved require @is_unmarked(edge)
+  claim @marks == old @marks
+  claim every answer: Fence {
+    if (old self).admits(answer) {
+      @admits(answer) and not (result and answer.edges.has(edge) == is_fenced)
+    }
+  }
+
   (decided_count, strand_count) = (@decided_count, @strand_count)
+  spec lines = @lines
   @undos.clear()
 
   var is_refuted = false
@@ -170,19 +256,32 @@ fn Solver.is_refuted(edit self, edge: Size, is_fenced: Bool, trial_length: Int) 
   @take_back()
   @decided_count = decided_count
   @strand_count = strand_count
+  @lines = proof_only(lines)
   is_refuted
 }
 
 // Supposes this about an edge, and follows the nearest consequences first.
 fn Solver.suppose(edit self, edge: Size, is_fenced: Bool, trial_length: Int) {
+  proved require @is_unmarked(edge)
+  claim @rewound() == (old self).rewound()
+  claim every answer: Fence {
+    if (old self).admits(answer) and answer.edges.has(edge) == is_fenced {
+      succeeds and @admits(answer)
+    }
+  }
+
   limit = @decided_count + trial_length
   @decide(edge, is_fenced)
   while @decided_count <= limit and @dequeue() is some(ring) { @examine(ring) }
 }
 
 fn Solver.take_back(edit self) {
+  claim @known() == (old self).rewound()
+
   while @dequeue() is not none {}
   while @undos.pop() is some(undo) {
+    invariant @rewound() == (old self).rewound()
+
     match undo {
       :ways(ring, ways) => @ways[ring] = ways
       :mark(marked) => @marks[marked] = none
@@ -192,12 +291,27 @@ fn Solver.take_back(edit self) {
 }
 
 fn Solver.examine(edit self, ring: Size) {
+  claim @rewound() == (old self).rewound()
+  claim every answer: Fence {
+    if (old self).admits(answer) { succeeds and @admits(answer) }
+  }
+
   for slot in 0..@rings[ring].edges.size {
+    invariant @rewound() == (old self).rewound()
+    invariant every answer: Fence {
+      if (old self).admits(answer) { @admits(answer) }
+    }
+
     edge = @rings[ring].edges[slot]
     if @is_open(edge) and @ways[ring].verdict(slot) is some(is_fenced) { @decide(edge, is_fenced) }
   }
 
   for i in 0..@rings[ring].links.size {
+    invariant @rewound() == (old self).rewound()
+    invariant every answer: Fence {
+      if (old self).admits(answer) { @admits(answer) }
+    }
+
     link = @rings[ring].links[i]
     @narrow(link.ring, link.carry(@ways[ring], @ways[link.ring]))
   }
@@ -205,6 +319,12 @@ fn Solver.examine(edit self, ring: Size) {
 
 // Returns the other ring's ways that agree with one of this ring's about the shared edges.
 fn Link.carry(self, here: Ways, there: Ways) -> Ways {
+  claim every mine in 0..64 {
+    every theirs in 0..64 {
+      if here.has(mine) and there.has(theirs) and @agrees(mine, theirs) { result.has(theirs) }
+    }
+  }
+
   var allowed = there
   for pair in 0..4 {
     if here.intersection(@here[pair]).is_empty() { allowed = allowed.without(@there[pair]) }
@@ -214,6 +334,13 @@ fn Link.carry(self, here: Ways, there: Ways) -> Ways {
 }
 
 fn Solver.narrow(edit self, ring: Size, allowed: Ways) {
+  claim @rewound() == (old self).rewound()
+  claim every answer: Fence {
+    if (old self).allows(answer) and takes_one_of(answer, @rings, ring, allowed) {
+      succeeds and @allows(answer)
+    }
+  }
+
   ways = @ways[ring].intersection(allowed)
   if ways.is_empty() { fail Contradiction {} }
   if ways == @ways[ring] { return }
@@ -223,6 +350,14 @@ fn Solver.narrow(edit self, ring: Size, allowed: Ways) {
 }
 
 fn Solver.decide(edit self, edge: Size, is_fenced: Bool) {
+  proved require @is_unmarked(edge)
+  claim @rewound() == (old self).rewound()
+  claim every answer: Fence {
+    if (old self).admits(answer) and answer.edges.has(edge) == is_fenced {
+      succeeds and @admits(answer)
+    }
+  }
+
   @mark(edge, is_fenced)
 
   // This has to come last, since it relies on the dots' rings to have refused a branch.
@@ -230,10 +365,24 @@ fn Solver.decide(edit self, edge: Size, is_fenced: Bool) {
 }
 
 fn Solver.mark(edit self, edge: Size, is_fenced: Bool) {
+  proved require @is_unmarked(edge)
+  claim @marks == (old @marks).with_item_at(edge, some(is_fenced))
+  claim @rewound() == (old self).rewound()
+  claim every answer: Fence {
+    if (old self).allows(answer) and answer.edges.has(edge) == is_fenced {
+      succeeds and @allows(answer)
+    }
+  }
+
   @marks[edge] = is_fenced
   @decided_count += 1
   @undos.push(:mark(edge))
   for i in 0..@seats[edge].size {
+    invariant @rewound() == (old self).rewound()
+    invariant every answer: Fence {
+      if (old self).allows(answer) and answer.edges.has(edge) == is_fenced { @allows(answer) }
+    }
+
     seat = @seats[edge][i]
     @narrow(seat.ring, Ways.with_slot(seat.slot, is_fenced))
   }
@@ -241,40 +390,114 @@ fn Solver.mark(edit self, edge: Size, is_fenced: Bool) {
 
 // Joins a newly fenced edge to the strands at its ends, and keeps them from closing too early.
 fn Solver.extend_strand(edit self, edge: Size) {
+  claim @rewound() == (old self).rewound()
+  claim every answer: Fence {
+    if (old self).awaits(answer, edge) { succeeds and @admits(answer) }
+  }
+
   (from, to) = (@board.edges[edge].from, @board.edges[edge].to)
   (head, tail) = (@far_ends[from], @far_ends[to])
   if head == to { return @close_loop(edge) }
 
   @join_strands(edge)
   if @board.edge_between(head, tail) is some(gap) and @is_open(gap) and not @may_close_with(gap) {
+    prove every answer: Fence {
+      if @admits(answer) { not answer.edges.has(gap) }
+    } by {
+      if answer.edges.has(gap) { last_gap(self, answer, gap, tail, head) }
+    }
+
     @mark(gap, false)
   }
 }
 
 fn Solver.join_strands(edit self, edge: Size) {
+  claim @rewound() == (old self).rewound()
+  claim every answer: Fence {
+    if (old self).awaits(answer, edge) and not (old self).closes_strand(edge) { @admits(answer) }
+  }
+
   (from, to) = (@board.edges[edge].from, @board.edges[edge].to)
   (head, tail) = (@far_ends[from], @far_ends[to])
+  prove every answer: Fence {
+    if @awaits(answer, edge) and not @closes_strand(edge) {
+      head < @far_ends.size
+        and tail < @far_ends.size
+        and strands.are_tracked(
+          @board,
+          @lines + [edge],
+          @far_ends.with_item_at(head, tail).with_item_at(tail, head),
+          @strand_count + 1 - Int(head != from) - Int(tail != to),
+        )
+    }
+  } by {
+    strands.joining(@board, answer, @lines, @far_ends, @strand_count, edge, from, to)
+  }
+
+  @lines = proof_only(@lines + [edge])
   @strand_count += 1 - Int(head != from) - Int(tail != to)
   @set_far_end(head, tail)
   @set_far_end(tail, head)
 }
 
 fn Solver.set_far_end(edit self, dot: Size, far_end: Size) {
+  claim @rewound() == (old self).rewound()
+  claim dot < old @far_ends.size and @far_ends == (old @far_ends).with_item_at(dot, far_end)
+
   @undos.push(:far_end(dot, replace(edit @far_ends[dot], far_end)))
 }
 
 fn Solver.close_loop(edit self, edge: Size) {
+  claim @rewound() == (old self).rewound()
+  claim every answer: Fence {
+    if (old self).awaits(answer, edge) and (old self).closes_strand(edge) {
+      succeeds and @admits(answer)
+    }
+  }
+
+  prove every answer: Fence {
+    if @awaits(answer, edge) and @closes_strand(edge) { @is_finished_by(answer, edge) }
+  } by {
+    last_line(self, answer, edge)
+  }
+
   if not @may_close_with(edge) { fail Contradiction {} }
   for other in 0..@marks.size {
+    invariant @rewound() == (old self).rewound()
+    invariant @marks.size == old @marks.size
+    invariant every i in 0..@marks.size {
+      if i < other { @marks[i] is not none } else { @marks[i] == (old @marks)[i] }
+    }
+
+    invariant every answer: Fence {
+      if (old self).awaits(answer, edge) and (old self).closes_strand(edge) { @allows(answer) }
+    }
+
     if @is_open(other) { @mark(other, false) }
   }
 }
 
 // A strand may close only if it's the whole fence, and then meets every number.
 fn Solver.may_close_with(self, edge: Size) -> Bool {
+  claim every answer: Fence {
+    if @is_finished_by(answer, edge) { result }
+  }
+
   if @strand_count > 1 { return false }
   for index, cell in @board.cells {
     number = @clues[index] else continue
+    prove every answer: Fence {
+      if @is_finished_by(answer, edge) {
+        cell.sides.count(side => side == edge or is_line(@marks, side)) == number
+      }
+    } by {
+      count_same(
+        cell.sides,
+        side => side == edge or is_line(@marks, side),
+        side => answer.edges.has(side),
+      )
+    }
+
     if cell.sides.count(side => side == edge or @marks[side] == true) != number { return false }
   }
 

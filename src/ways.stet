@@ -3,16 +3,40 @@
 
 pub type Slot = Int where 0 <= it < 6  // A hexagon has the most edges.
 pub type SlotCount = Int where 0 <= it <= 6
-type Way = Int where 0 <= it < 64
+pub type Way = Int where 0 <= it < 64
 
 // Bit `w` is set if way `w` is in the set.
 pub type Ways { bits: u64 }
 
-spec fn Ways.has(self, way: Way) -> Bool { ((@bits >> way) & 1) == 1 }
-spec fn fences(way: Way, slot: Slot) -> Bool { ((way >> slot) & 1) == 1 }
+pub spec fn Ways.has(self, way: Way) -> Bool { ((@bits >> way) & 1) == 1 }
+pub spec fn fences(way: Way, slot: Slot) -> Bool { ((way >> slot) & 1) == 1 }
 
 spec fn fenced_count(way: Way) -> Int {
   way % 2 + way / 2 % 2 + way / 4 % 2 + way / 8 % 2 + way / 16 % 2 + way / 32
+}
+
+spec fn bit(slots: [Size], fenced: [Size], slot: Slot) -> Int {
+  Int(slot < slots.size and fenced.has(slots[slot]))
+}
+
+// The way that a fence with the edges `fenced` takes, where `slots` has the edge in each slot.
+pub spec fn way_of(slots: [Size], fenced: [Size]) -> Way {
+  opaque
+
+  claim every slot in 0..6 {
+    fences(result, slot) == (slot < slots.size and fenced.has(slots[slot]))
+  }
+
+  claim if slots.size <= 6 {
+    result < 1 << slots.size and fenced_count(result) == slots.count(edge => fenced.has(edge))
+  }
+
+  bit(slots, fenced, 0)
+    + 2 * bit(slots, fenced, 1)
+    + 4 * bit(slots, fenced, 2)
+    + 8 * bit(slots, fenced, 3)
+    + 16 * bit(slots, fenced, 4)
+    + 32 * bit(slots, fenced, 5)
 }
 
 // Returns the ways to fence exactly `count` of the first `slots` slots.
