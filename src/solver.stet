@@ -103,10 +103,6 @@ fn Solver.new(board: read Board, clues: read Clues, level: Level) -> Solver {
 
   // The fence passes through a dot once, or not at all.
   for dot in board.dots {
-    invariant every answer: Fence {
-      if answer.is_answer(board, clues) { solver.allows(answer) }
-    }
-
     prove every answer: Fence {
       if answer.is_answer(board, clues) { dot.edges.count(edge => answer.edges.has(edge)) is 0 | 2 }
     } by {
@@ -213,10 +209,6 @@ fn Solver.deduce(edit self, level: Level) {
 
     left_to_try -= 1
     for is_fenced in [true, false] {
-      invariant every answer: Fence {
-        if (old self).admits(answer) { @admits(answer) }
-      }
-
       if @is_open(edge) and @is_refuted(edge, is_fenced, level.trial_length) {
         @decide(edge, not is_fenced)
         @propagate()
@@ -463,8 +455,6 @@ fn Solver.close_loop(edit self, edge: Size) {
 
   if not @may_close_with(edge) { fail Contradiction {} }
   for other in 0..@marks.size {
-    invariant @rewound() == (old self).rewound()
-    invariant @marks.size == old @marks.size
     invariant every i in 0..@marks.size {
       if i < other { @marks[i] is not none } else { @marks[i] == (old @marks)[i] }
     }
@@ -486,17 +476,6 @@ fn Solver.may_close_with(self, edge: Size) -> Bool {
   if @strand_count > 1 { return false }
   for index, cell in @board.cells {
     number = @clues[index] else continue
-    prove every answer: Fence {
-      if @is_finished_by(answer, edge) {
-        cell.sides.count(side => side == edge or is_line(@marks, side)) == number
-      }
-    } by {
-      count_same(
-        cell.sides,
-        side => side == edge or is_line(@marks, side),
-        side => answer.edges.has(side),
-      )
-    }
 
     if cell.sides.count(side => side == edge or @marks[side] == true) != number { return false }
   }

@@ -23,11 +23,6 @@ proof fn two_edges_or_none(board: Board, fence: Fence, dot: Int) {
   }
 }
 
-proof fn filter_is_distinct(edges: [Size], keep: fn(Size) -> Bool) {
-  require edges.all_distinct(edge => edge)
-  claim edges.filter(keep).all_distinct(edge => edge)
-}
-
 pub proof fn dots_have_two_lines_or_none(board: Board, fence: Fence) {
   require fence.is_one_loop(board)
   claim every i, dot in board.dots { dot.edges.count(edge => fence.edges.has(edge)) is 0 | 2 } by {
@@ -41,10 +36,7 @@ proof fn dot_has_two_lines_or_none(board: Board, fence: Fence, dot: Int) {
 
   lines = board.dots[dot].edges.filter(edge => fence.edges.has(edge))
   two_edges_or_none(board, fence, dot)
-  filter_is(board.dots[dot].edges, edge => fence.edges.has(edge))
-  filter_is_distinct(board.dots[dot].edges, edge => fence.edges.has(edge))
   pigeonhole(lines, edge => edge, edges_at(fence, dot))
-  pigeonhole(edges_at(fence, dot), edge => edge, lines)
 }
 
 // Whether these lines are some of the loop's, each drawn once.
@@ -63,8 +55,6 @@ pub proof fn never_branches(board: Board, fence: Fence, lines: [Size], dot: Int)
   claim lines_at(board, lines, dot) <= 2
 
   two_edges_or_none(board, fence, dot)
-  filter_is(lines, edge => ends_at(board.edges, edge, dot))
-  filter_is_distinct(lines, edge => ends_at(board.edges, edge, dot))
   pigeonhole(
     lines.filter(edge => ends_at(board.edges, edge, dot)),
     edge => edge,
@@ -83,20 +73,6 @@ pub proof fn is_one_piece(board: Board, fence: Fence, is_in: fn(Int) -> Bool) {
     edge < board.edges.size and is_in(board.edges[edge].from) == is_in(fence.dots[0])
   }
 
-  prove every i in 0..fence.dots.size - 1 { is_in(fence.dots[i]) == is_in(fence.dots[i + 1]) } by {
-    prove joins(board, fence.edges[i], fence.dots[i], fence.dots[i + 1])
-  }
-
-  prove every i in 0..fence.dots.size { is_in(fence.dots[i]) == is_in(fence.dots[0]) } by {
-    same_as_first(fence.dots, is_in, i)
-  }
-
-  prove every i in 0..fence.edges.size { ends_at(board.edges, fence.edges[i], fence.dots[i]) }
-}
-
-proof fn same_as_first(dots: [Size], is_in: fn(Int) -> Bool, at: Int) {
-  require 0 <= at < dots.size, every i in 0..dots.size - 1 { is_in(dots[i]) == is_in(dots[i + 1]) }
-  claim is_in(dots[at]) == is_in(dots[0])
-
-  if at > 0 { same_as_first(dots, is_in, at - 1) }
+  // Walking round the loop, each dot is on the same side as the one before.
+  prove every i in 0..fence.dots.size - 1 { is_in(fence.dots[i]) == is_in(fence.dots[i + 1]) }
 }

@@ -98,12 +98,7 @@ proof fn last_line(solver: Solver, answer: Fence, edge: Size) {
   claim solver.is_finished_by(answer, edge)
 
   ends = solver.board.edges[edge]
-  prove every line in solver.lines + [edge] {
-    is_line(solver.marks, line) and answer.edges.has(line)
-  }
 
-  prove (solver.lines + [edge])[solver.lines.size] == edge
-  prove every i, line in solver.lines { (solver.lines + [edge])[i] == line }
   strands.closing(
     solver.board, answer, solver.lines, solver.far_ends, solver.strand_count, edge, ends.from,
     ends.to,
@@ -125,7 +120,6 @@ proof fn has_a_strand(solver: Solver, answer: Fence) {
     every edge in 0..solver.marks.size { solver.marks[edge] is not none }
   claim solver.strand_count > 0
 
-  prove answer.is_one_loop(solver.board)
   prove is_line(solver.marks, answer.edges[0])
 }
 

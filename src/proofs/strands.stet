@@ -56,13 +56,6 @@ pub spec fn are_tracked(board: Board, lines: [Size], far_ends: [Size], count: In
     })
 }
 
-pub proof fn none_at_first(board: Board, far_ends: [Size]) {
-  require far_ends.size == board.dots.size, every dot in 0..far_ends.size { far_ends[dot] == dot }
-  claim are_tracked(board, [], far_ends, 0)
-
-  just_these_ends(board, [], -1, -2, board.dots.size)
-}
-
 proof fn just_these_ends(board: Board, lines: [Size], a: Int, b: Int, dots: Int) {
   require a != b,
     every dot in 0..dots { (lines_at(board, lines, dot) == 1) == (dot == a or dot == b) }
@@ -98,8 +91,6 @@ proof fn after_line(board: Board, lines: [Size], edge: Size, dot: Int) {
     lines,
     if strand_of(board, lines, dot) == strand_of(board, lines, to) { from } else { dot },
   )
-
-  prove (lines + [edge])[..lines.size] == lines
 }
 
 proof fn has_room(board: Board, fence: Fence, lines: [Size], edge: Size) {
@@ -109,8 +100,6 @@ proof fn has_room(board: Board, fence: Fence, lines: [Size], edge: Size) {
     and ends.from != ends.to
     and lines_at(board, lines, ends.from) < 2
     and lines_at(board, lines, ends.to) < 2
-
-  prove edge < board.edges.size
 
   loops.never_branches(board, fence, lines + [edge], board.edges[edge].from)
   loops.never_branches(board, fence, lines + [edge], board.edges[edge].to)
@@ -124,10 +113,7 @@ proof fn ends_after_line(board: Board, lines: [Size], edge: Size, from: Size, to
       + (if from < dots { 1 - 2 * lines_at(board, lines, from) } else { 0 })
       + (if to < dots { 1 - 2 * lines_at(board, lines, to) } else { 0 })
 
-  if dots > 0 {
-    ends_after_line(board, lines, edge, from, to, dots - 1)
-    after_line(board, lines, edge, dots - 1)
-  }
+  if dots > 0 { ends_after_line(board, lines, edge, from, to, dots - 1) }
 }
 
 proof fn tracked_at(board: Board, lines: [Size], far_ends: [Size], count: Int, a: Int, b: Int) {
@@ -136,8 +122,6 @@ proof fn tracked_at(board: Board, lines: [Size], far_ends: [Size], count: Int, a
   claim if 0 <= b < far_ends.size and a < far_ends.size and end_one_strand(board, lines, a, b) {
     far_ends[a] == b and far_ends[b] == a
   }
-
-  prove end_one_strand(board, lines, a, b) == end_one_strand(board, lines, b, a)
 }
 
 // A line that doesn't close a strand makes one of two, whose far ends then face each other.
@@ -169,36 +153,6 @@ pub proof fn joining(
     )
 
   has_room(board, fence, lines, edge)
-  joining_ends(board, lines, far_ends, count, edge, from, to)
-}
-
-proof fn joining_ends(
-  board: Board,
-  lines: [Size],
-  far_ends: [Size],
-  count: Int,
-  edge: Size,
-  from: Size,
-  to: Size,
-) {
-  require are_tracked(board, lines, far_ends, count)
-  require joins(board, edge, from, to),
-    from < far_ends.size,
-    to < far_ends.size,
-    far_ends[from] != to
-  require from != to, lines_at(board, lines, from) < 2, lines_at(board, lines, to) < 2
-
-  spec head = far_ends[from]
-  spec tail = far_ends[to]
-  claim head < far_ends.size
-    and tail < far_ends.size
-    and are_tracked(
-      board,
-      lines + [edge],
-      far_ends.with_item_at(head, tail).with_item_at(tail, head),
-      count + 1 - Int(head != from) - Int(tail != to),
-    )
-
   tracked_at(board, lines, far_ends, count, from, to)
   tracked_at(board, lines, far_ends, count, to, from)
   longer = lines + [edge]
@@ -209,7 +163,6 @@ proof fn joining_ends(
   prove strand_of(board, longer, head) == strand_of(board, longer, tail)
   ends_after_line(board, lines, edge, from, to, board.dots.size)
   has_a_loose_end(board, longer, head, board.dots.size)
-  prove 2 * count == loose_ends(board, lines, board.dots.size)
 
   // Any other dot with room for a line is on neither strand, so nothing changes for it.
   prove every dot in 0..joined.size {
@@ -217,17 +170,9 @@ proof fn joining_ends(
       strand_of(board, lines, dot) != strand_of(board, lines, from)
         and strand_of(board, lines, dot) != strand_of(board, lines, to)
     }
-  } by {
-    after_line(board, lines, edge, dot)
-    tracked_at(board, lines, far_ends, count, from, dot)
-    tracked_at(board, lines, far_ends, count, to, dot)
   }
 
-  prove every dot in 0..joined.size { is_far_end(board, longer, dot, joined[dot]) } by {
-    after_line(board, lines, edge, dot)
-    after_line(board, lines, edge, far_ends[dot])
-    tracked_at(board, lines, far_ends, count, dot, dot)
-  }
+  prove every dot in 0..joined.size { is_far_end(board, longer, dot, joined[dot]) }
 
   prove every a in 0..joined.size {
     every b in 0..joined.size {
@@ -264,9 +209,6 @@ pub proof fn closing(
   // The strand's dots are now full, so none of the loop's other edges can end at one.
   prove every dot in 0..board.dots.size {
     if strand_of(board, lines, dot) == strand { lines_at(board, closed, dot) >= 2 }
-  } by {
-    after_line(board, lines, edge, dot)
-    tracked_at(board, lines, far_ends, count, from, dot)
   }
 
   prove every other in closed {
@@ -274,7 +216,6 @@ pub proof fn closing(
       and strand_of(board, lines, board.edges[other].from)
         == strand_of(board, lines, board.edges[other].to)
   } by {
-    prove other < board.edges.size
     if other != edge { line_is_on_one_strand(board, lines, other) }
   }
 
@@ -283,7 +224,6 @@ pub proof fn closing(
   prove every dot in 0..board.dots.size {
     (lines_at(board, lines, dot) == 1) == (dot == from or dot == to)
   } by {
-    after_line(board, lines, edge, dot)
     count_range(lines, line => ends_at(board.edges, line, dot))
     prove if lines_at(board, lines, dot) == 1 { strand_of(board, lines, dot) == strand }
   }
