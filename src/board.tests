@@ -8,7 +8,8 @@ test "small boards have the cells, edges and dots that a drawing of them has" {
 }
 
 test "cells fit together with no gaps, and their parts agree about each other" {
-  board = Board(each(Grid.all), each(2..7), each(1..7))
+  set_time_limit(120s)
+  board = Board(each(Grid.all), each(2..=30), each(1..=30))
   expect board.dots.size - board.edges.size + board.cells.size == 1  // Euler's formula
 
   for index, cell in board.cells {
@@ -21,6 +22,7 @@ test "cells fit together with no gaps, and their parts agree about each other" {
   }
 
   expect board.edges.all(edge => 1 <= edge.cells.size <= 2)
+  expect Set.of(board.dots.map(dot => dot.at)).size == board.dots.size
   expect board.dots.all(dot => 2 <= dot.edges.size <= 4)
 }
 

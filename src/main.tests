@@ -20,6 +20,17 @@ test "it saves a page of puzzles and a page of keys, and lists them" with scenar
   })
 }
 
+test "with no options, it makes one 7x7 puzzle on squares for each level" with scenarios {
+  with_tool(() => {
+    lines = run_command("a").stdout.lines().map(line => "{line}")
+    expect lines.size == 6 and lines[0].starts_with("square-7x7-mixed-count4-seed")
+    for i, grade in ["easy", "medium", "hard", "expert"] {
+      expect lines[2 + i].starts_with("  No. {i + 1}: {grade}, ")
+      expect lines[2 + i].ends_with(" numbers in 49 cells")
+    }
+  })
+}
+
 test "each run is new, and the seed in its file names repeats it" with scenarios {
   with_tool(() => {
     first = run_command("a -s 5").stdout
