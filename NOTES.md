@@ -6,6 +6,8 @@
 - **May a deduction be a "what if"?** SPEC.md speaks of corners, counts and prematurely closed loops.
   The two upper levels also suppose one edge, and follow those same rules to a contradiction. They
   never nest such trials, and never keep a guess.
+- **How long is a trial?** Here it counts every edge that follows, nearest first. Someone who picks
+  out just the useful edges may find a shorter way, so a puzzle can feel easier than its grade.
 - **How large may a board be?** SPEC.md gives no sizes. A side is 4 to 30 cells, so that every level
   has puzzles, and a board fits one page with cells of at least 6 mm.
 

@@ -25,22 +25,33 @@ A puzzle's grade is the lowest level that decides every edge. Each level include
 | hard | Suppose one edge, and find a contradiction within about 8 more, as with threes side by side. |
 | expert | The same, within about 32 more. |
 
+Those counts take in every edge that follows from the supposed one, nearest first, whether or not the
+contradiction needs it.
+
 ## How sure it is
-**Proved,** for every puzzle that's made:
+**Proved,** at every size and level:
+- There's only one answer. Any loop that fits a puzzle's numbers has exactly the edges of its key.
+- The solver is sound. If a loop fits the numbers, the solver never calls them impossible, and never
+  finishes with anything but that loop. This covers its trials, and taking them back.
 - Every number equals the count of its cell's sides that are on the loop.
-- In the solver's sets of ways to fence one cell or dot, a count admits exactly the ways with that
-  count, and a set gives a verdict on an edge only if all its ways agree.
 
 **Checked on every puzzle as it's made,** with a proof that no puzzle skips the check:
-- The answer is one closed loop that meets no dot twice.
+- The answer is one closed loop that meets no dot twice, so each dot has two lines or none.
 - From the numbers that are left, the solver at the puzzle's grade decides every edge, and finds
   that loop.
 - The solver at a lower level doesn't finish, and the grade is the one that you asked for.
 
+**The proofs stop** at the puzzle in memory, where a board is lists of dots, edges and cells. They
+don't say that those make a grid, how much a level deduces, or that the program finishes.
+
 **Only tested:**
-- That the solver as a whole is sound, and so that there's just one answer. It's compared with a
-  list of every loop on boards of up to 4x4, and with a separate search on 6x6 pages.
+- That the levels are as the table says. On 7x7 puzzles, easy and medium decide just the edges that
+  a separate, slow model of those words does. That model also judges each trial of hard and expert:
+  none gives up before 8 or 32 edges, and no contradiction is more than 6 edges beyond that.
 - That the boards are built correctly, that the loop winds, and that a puzzle is always found.
-- That the pages show each puzzle, its grade and its key faithfully, without overlaps, and that a
-  puzzle's page doesn't show its answer.
+- That the pages show each puzzle and its key faithfully, with the columns and rows that you asked
+  for, that a puzzle's page doesn't show its answer, and that the printed list matches the pages.
+  Answers are counted afresh from pages of 6x6, 7x7, 8x11, 4x30 and 30x4.
+- That the pages can be read on paper: margins, overlaps, the size of cells, the pips of a grade,
+  and shading that shows and lies under the numbers. The widths of text are estimated.
 - The options, and that a full disk leaves no puzzle without its key.
