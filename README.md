@@ -47,7 +47,7 @@ don't say that those make a grid, how much a level deduces, or that the program 
 **Only tested:**
 - That the levels are as the table says. On 7x7 puzzles, easy and medium decide just the edges that
   a separate, slow model of those words does. That model also judges each trial of hard and expert:
-  none gives up before 8 or 32 edges, and no contradiction is more than 6 edges beyond that.
+  none is cut short before 8 or 32 edges, and no contradiction is more than 6 edges beyond that.
 - That the boards are built correctly, that the loop winds, and that a puzzle is always found.
 - That the pages show each puzzle and its key faithfully, with the columns and rows that you asked
   for, that a puzzle's page doesn't show its answer, and that the printed list matches the pages.
