@@ -1,10 +1,12 @@
 #!/usr/bin/env python3
 """Prints pages of the built program, $PROGRAM, from Chromium with its default settings."""
+import math
 import os
 import re
 import shutil
 import subprocess
 import sys
+import zlib
 from pathlib import Path
 
 
@@ -17,11 +19,32 @@ def print_to_pdf(svg):
     return Path("page.pdf").read_bytes()
 
 
+def printed_size(pdf):
+    """Returns the millimeters across and down of the first shape, which is the page's background."""
+    drawing = zlib.decompress(re.search(rb"stream\n(.*?)\nendstream", pdf, re.S)[1]).decode()
+    background = re.search(r"(\S+) (\S+) re\nf", drawing)
+    scales = re.findall(r"(\S+) 0 0 (\S+) \S+ \S+ cm", drawing[: background.start()])
+    points = (math.prod(map(float, factors)) for factors in zip(background.groups(), *scales))
+    return tuple(round(abs(length) * 25.4 / 72) for length in points)
+
+
+def check(path, paper):
+    # Chromium has no option for the paper, so a rule that says nothing else chooses it.
+    svg = path.read_text().replace("</svg>", f"<style>@page {{ size: {paper} }}</style></svg>")
+    pdf = print_to_pdf(svg)
+    sheets, size = pdf.count(b"/MediaBox"), printed_size(pdf)
+    assert (sheets, size) == (1, (210, 279)), f"{path} is {size} mm, on {sheets} of {paper}"
+
+
 if not shutil.which("chromium"):
     Path(os.environ["SKIP_FILE"]).write_text("Chromium isn't installed")
     sys.exit()
 
-subprocess.run([os.environ["PROGRAM"], "pages", "--seed", "1"], check=True, stdout=subprocess.DEVNULL)
-[path] = Path("pages").glob("*-puzzles.svg")
-sheets = re.findall(rb"/MediaBox", print_to_pdf(path.read_text()))
-assert len(sheets) == 1, f"it takes {len(sheets)} sheets"
+for options in ("pages --seed 1", "pages --seed 1 -g honeycomb -s 30 -n 1"):
+    subprocess.run([os.environ["PROGRAM"], *options.split()], check=True, stdout=subprocess.DEVNULL)
+
+paths = sorted(Path("pages").iterdir())
+assert len(paths) == 4
+for path in paths:
+    for paper in ("A4", "letter"):
+        check(path, paper)
