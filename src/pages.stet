@@ -29,6 +29,7 @@ pub fn Page.svg(self, kind: Kind) -> Text {
   bottom = page_height - margin
   document: Html = """
     <svg xmlns='http://www.w3.org/2000/svg' width='{page_width / 10}mm' height='{page_height / 10}mm' viewBox='0 0 {page_width} {page_height}' font-family='Helvetica, Arial, sans-serif' fill='#1d2733'>
+    {print_style()}
     <rect width='{page_width}' height='{page_height}' fill='#fff'/>
     <text x='{margin}' y='{margin + 50}' font-size='64' font-weight='bold'>One Loop Around Numbers</text>
     <text x='{right}' y='{margin + 50}' font-size='40' text-anchor='end'>{kind.subtitle}, page {@number}</text>
@@ -42,6 +43,12 @@ pub fn Page.svg(self, kind: Kind) -> Text {
 
     """
   document.xml()
+}
+
+// A page has its own margins. Without this, a browser adds more, and shrinks the page to fit.
+fn print_style() -> Html {
+  // An Html literal can't have a style inside an SVG. This one holds no data, so it's safe.
+  markup.any_html(`<style>@page { margin: 0 }</style>`)
 }
 
 // The puzzle's number, and its grade in words and as a row of pips.

@@ -135,8 +135,10 @@ def check_page(path, grid, is_key):
     assert (root.get("width"), root.get("height")) == ("210mm", "279mm"), "it fits A4 and Letter"
     left, top, width, height = map(float, root.get("viewBox").split())
     assert (left, top) == (0, 0) and 279 * width == 210 * height
+    style, *drawing = root
+    assert style.text == "@page { margin: 0 }", "any other rule could hide a shape"
     (_, [paper]), *parts = [
-        (part.get("class"), shapes(part, root.attrib, 0, 0, 210 / width)) for part in root
+        (part.get("class"), shapes(part, root.attrib, 0, 0, 210 / width)) for part in drawing
     ]
     assert paper.paint["fill"] == "#fff"
 
