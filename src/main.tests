@@ -77,3 +77,26 @@ test "a disk that fills up leaves no puzzle without its key" with scenarios {
     }
   })
 }
+
+// Runs the command, and returns the line of SVG that draws each puzzle's numbers.
+fn saved_numbers(options: Str) -> List<Text> {
+  result = run_command("a {options}")
+  expect result.exit_code == 0
+
+  var numbers = List<Text>()
+  for name in result.stdout.lines() {
+    if not name.ends_with("-puzzles.svg") { continue }
+    svg = read_file("a/{name}") else panic("a listed page is missing")
+    for line in svg.lines() {
+      if line.starts_with("<g font-size='50'") { numbers.push(line) }
+    }
+  }
+
+  numbers
+}
+
+test "a page of small honeycombs has six different puzzles" with scenarios {
+  with_tool(() => {
+    expect Set.of(saved_numbers("-g honeycomb -s 4 -l expert -n 6 --seed 1")).size == 6
+  })
+}
