@@ -39,6 +39,7 @@ pub fn Batch.page_count(self) -> Int { @count.ceil_div(@layout().capacity()) }
 // Makes the puzzles of one page. Pages and puzzles are both numbered from 1.
 pub fn Batch.page(self, number: Int) -> Page {
   require 1 <= number <= @page_count()
+  claim result.puzzles.all_distinct(puzzle => puzzle.clues)
 
   layout = @layout()
   earlier = (number - 1) * layout.capacity()

@@ -100,3 +100,12 @@ test "a page of small honeycombs has six different puzzles" with scenarios {
     expect Set.of(saved_numbers("-g honeycomb -s 4 -l expert -n 6 --seed 1")).size == 6
   })
 }
+
+test "no puzzle comes twice in a long batch on the smallest board" with scenarios {
+  set_time_limit(120s)
+  level = each(Level.all)
+  with_tool(() => {
+    numbers = saved_numbers("-g honeycomb -s 4 -l {level.name} -n 600 --seed 1")
+    expect numbers.size == 600 and Set.of(numbers).size == 600
+  })
+}
