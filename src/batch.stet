@@ -5,7 +5,7 @@ import ./board { Board, Grid }
 import ./layout { Layout }
 import ./pages { Kind, Page }
 import ./puzzle { Puzzle }
-import ./solver { Level }
+import ./solver { Clues, Level }
 
 // A smaller board may have no puzzle of some level, and a larger one's cells would print at under
 // 6 mm.
@@ -34,17 +34,55 @@ fn parse_side(digits: Str) -> Side? { Side.of(try digits.parse_digits(10)) }
 // With no level, the puzzles take the levels in turn.
 pub data Batch { grid: Grid, size: BoardSize, level: Level?, count: Count, seed: Seed }
 
-pub fn Batch.page_count(self) -> Int { @count.ceil_div(@layout().capacity()) }
+// A small board has only so many puzzles. After this many repeats in a row, few are left.
+const most_repeats = 100
+
+pub data RanOut { number: Int }
+
+pub RanOut is Shown {
+  fn text(self) -> LogLine {
+    "ran out of new puzzles at No. {@number}; try a larger --size"
+  }
+}
+
+// Makes the pages in order, and hands each one over as soon as it's ready.
+pub fn Batch.each_page<E>(self, handle: fn(Page) fails E) {
+  var used = Set<Clues>()
+  for number in 1..=@page_count() { handle(@page(number, edit used)) }
+}
+
+fn Batch.page_count(self) -> Int { @count.ceil_div(@layout().capacity()) }
 
 // Makes the puzzles of one page. Pages and puzzles are both numbered from 1.
-pub fn Batch.page(self, number: Int) -> Page {
+fn Batch.page(self, number: Int, edit used: Set<Clues>) -> Page {
   require 1 <= number <= @page_count()
-  claim result.puzzles.all_distinct(puzzle => puzzle.clues)
+
+  // No puzzle comes twice, on this page or on a later one.
+  claim if succeeds { result.puzzles.all_distinct(puzzle => puzzle.clues) }
+  claim if succeeds {
+    every puzzle in result.puzzles { not (old used).has(puzzle.clues) and used.has(puzzle.clues) }
+  }
+
+  claim every clues: Clues {
+    if (old used).has(clues) { used.has(clues) }
+  }
 
   layout = @layout()
   earlier = (number - 1) * layout.capacity()
   on_page = min(layout.capacity(), @count - earlier)
-  puzzles = parallel.filled_by(on_page, index => @puzzle(earlier + index + 1))
+  drafts = parallel.filled_by(on_page, index => @puzzle(earlier + index + 1, used))
+
+  // The drafts were made side by side, so one may still repeat another.
+  var puzzles = List<Puzzle>()
+  for index, draft in drafts {
+    invariant puzzles.all_distinct(puzzle => puzzle.clues)
+    invariant every puzzle in puzzles { used.has(puzzle.clues) }
+
+    puzzle = if used.has(draft.clues) { @puzzle(earlier + index + 1, used) } else { draft }
+    used.add(puzzle.clues)
+    puzzles.push(puzzle)
+  }
+
   Page { number, first_number: earlier + 1, layout, puzzles, seed: @seed }
 }
 
@@ -55,14 +93,21 @@ pub fn Batch.file_name(self, page: Int, kind: Kind) -> Text {
   "{@grid.name}-{@size}-{level}-count{@count}-seed{@seed}-page{page.zero_pad(3)}-{kind.name}.svg"
 }
 
-fn Batch.puzzle(self, number: Int) -> Puzzle {
-  claim if @level is some(level) { result.grade == level }
+// Each number has its own stream of puzzles, and takes the first that hasn't been used.
+fn Batch.puzzle(self, number: Int, used: Set<Clues>) -> Puzzle {
+  claim if succeeds and @level is some(level) { result.grade == level }
+  claim if succeeds { not used.has(result.clues) }
 
   level = @level else Level.all[(number - 1) % Level.all.size]
 
   // The level is mixed in, or an easy puzzle's key would give away a hard one with the same seed.
   var rng = random.stream(@seed, (number - 1) * Level.all.size + Int(level))
-  Puzzle.make(@board(), level, edit rng)
+  for _ in 0..most_repeats {
+    puzzle = Puzzle.make(@board(), level, edit rng)
+    if not used.has(puzzle.clues) { return puzzle }
+  }
+
+  fail RanOut { number }
 }
 
 fn Batch.board(self) -> Board { Board(@grid, @size.columns, @size.rows) }

@@ -4,11 +4,10 @@ fn small_batch(count: Count, level: Level? = none, seed: Seed = 1) -> Batch {
 
 fn all_puzzles(batch: Batch) -> List<Puzzle> {
   var puzzles = List<Puzzle>()
-  for number in 1..=batch.page_count() {
-    page = batch.page(number)
+  batch.each_page(page => {
     expect page.first_number == puzzles.size + 1 and not page.puzzles.is_empty()
     puzzles.extend(page.puzzles)
-  }
+  })
 
   puzzles
 }
@@ -35,6 +34,29 @@ test "another number, level or seed gives another fence" {
   }
 
   expect fences.size == 24
+}
+
+fn smallest_batch(count: Count, level: Level) -> Batch {
+  Batch { grid: :honeycomb, size: BoardSize { columns: 4, rows: 4 }, level, count, seed: 1 }
+}
+
+test "a repeat is replaced just as if the puzzles were made one at a time" {
+  batch = smallest_batch(6, :expert)
+  expect batch.puzzle(5, Set()).clues == batch.puzzle(2, Set()).clues
+
+  var used = Set<Clues>()
+  for index, puzzle in all_puzzles(batch) {
+    expect puzzle == batch.puzzle(index + 1, used)
+    used.add(puzzle.clues)
+  }
+}
+
+test "a batch gives up after 100 repeats in a row, and no sooner" {
+  set_time_limit(120s)
+  batch = smallest_batch(3, :easy)
+  var used = Set<Clues>()
+  for _ in 0..100 { used.add(batch.puzzle(3, used).clues) }
+  expect batch.puzzle(3, used) fails RanOut { number: 3 }
 }
 
 test "a size is one side or two, each from 4 to 30" {

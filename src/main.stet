@@ -28,16 +28,14 @@ const random_seeds = 1_000_000_000
 
 fn save_batch(batch: Batch, folder: Path) {
   io.make_folders(folder)
-  for number in 1..=batch.page_count() {
-    page = batch.page(number)
-
+  batch.each_page(page => {
     // The keys go first, so that a run that's cut short leaves no puzzle without its key.
     for kind in [Kind.keys, Kind.puzzles] {
-      io.save("{folder}/{batch.file_name(number, kind)}", page.svg(kind))
+      io.save("{folder}/{batch.file_name(page.number, kind)}", page.svg(kind))
     }
 
     print_page(batch, page)
-  }
+  })
 }
 
 fn print_page(batch: Batch, page: Page) {
