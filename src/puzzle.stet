@@ -17,8 +17,13 @@ pub type Puzzle {
   // The answer has no loose end, branch or crossing.
   claim every dot in @board.dots { dot.edges.count(edge => @fence.edges.has(edge)) is 0 | 2 }
   claim numbers_are_true(@board, @fence, @clues)
-  claim recovers(@board, @fence, @clues, @grade)
-  claim not is_easier_than(@board, @clues, @grade)
+  // The deductions of its grade decide every edge as in the key, and no lower level's finish it.
+  claim solver.solve(@board, @clues, @grade) is :solved(is_fenced)
+    and is_fenced.size == @board.edges.size
+    and every edge in 0..is_fenced.size { is_fenced[edge] == @fence.edges.has(edge) }
+  claim every lower: Level {
+    if Int(lower) < Int(@grade) { solver.solve(@board, @clues, lower) is not :solved(_) }
+  }
   // Any loop that fits the numbers is the one in the key.
   claim every other: Fence {
     if other.is_answer(@board, @clues) {
