@@ -53,9 +53,18 @@ pub fn Batch.each_page<E>(self, handle: fn(Page) fails E) {
 
 fn Batch.page_count(self) -> Int { @count.ceil_div(@layout().capacity()) }
 
+spec fn Batch.asks_for(self, number: Int, grade: Level) -> Bool {
+  if @level is some(level) { grade == level } else { Int(grade) == (number - 1) % 4 }
+}
+
 // Makes the puzzles of one page. Pages and puzzles are both numbered from 1.
 fn Batch.page(self, number: Int, edit used: Set<Clues>) -> Page {
   require 1 <= number <= @page_count()
+
+  // Each puzzle has the grade that was asked for.
+  claim if succeeds {
+    every index, puzzle in result.puzzles { @asks_for(result.first_number + index, puzzle.grade) }
+  }
 
   // No puzzle comes twice, on this page or on a later one.
   claim if succeeds { result.puzzles.all_distinct(puzzle => puzzle.clues) }
@@ -75,10 +84,17 @@ fn Batch.page(self, number: Int, edit used: Set<Clues>) -> Page {
   // The drafts were made side by side, so one may still repeat another.
   var puzzles = List<Puzzle>()
   for index, draft in drafts {
+    invariant puzzles.size == index
+    invariant every i, puzzle in puzzles { @asks_for(earlier + i + 1, puzzle.grade) }
     invariant puzzles.all_distinct(puzzle => puzzle.clues)
     invariant every puzzle in puzzles { used.has(puzzle.clues) }
 
-    puzzle = if used.has(draft.clues) { @puzzle(earlier + index + 1, used) } else { draft }
+    puzzle = if draft is some(drafted) and not used.has(drafted.clues) {
+      drafted
+    } else {
+      @puzzle(earlier + index + 1, used) else fail RanOut { number: earlier + index + 1 }
+    }
+
     used.add(puzzle.clues)
     puzzles.push(puzzle)
   }
@@ -94,9 +110,10 @@ pub fn Batch.file_name(self, page: Int, kind: Kind) -> Text {
 }
 
 // Each number has its own stream of puzzles, and takes the first that hasn't been used.
-fn Batch.puzzle(self, number: Int, used: Set<Clues>) -> Puzzle {
-  claim if succeeds and @level is some(level) { result.grade == level }
-  claim if succeeds { not used.has(result.clues) }
+fn Batch.puzzle(self, number: Int, used: Set<Clues>) -> Puzzle? {
+  claim if result is some(puzzle) {
+    @asks_for(number, puzzle.grade) and not used.has(puzzle.clues)
+  }
 
   level = @level else Level.all[(number - 1) % Level.all.size]
 
@@ -107,7 +124,7 @@ fn Batch.puzzle(self, number: Int, used: Set<Clues>) -> Puzzle {
     if not used.has(puzzle.clues) { return puzzle }
   }
 
-  fail RanOut { number }
+  none
 }
 
 fn Batch.board(self) -> Board { Board(@grid, @size.columns, @size.rows) }

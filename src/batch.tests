@@ -42,7 +42,7 @@ fn smallest_batch(count: Count, level: Level) -> Batch {
 
 test "a repeat is replaced just as if the puzzles were made one at a time" {
   batch = smallest_batch(6, :expert)
-  expect batch.puzzle(5, Set()).clues == batch.puzzle(2, Set()).clues
+  expect batch.puzzle(5, Set()) is some(fifth) and batch.puzzle(2, Set()) == fifth
 
   var used = Set<Clues>()
   for index, puzzle in all_puzzles(batch) {
@@ -55,8 +55,11 @@ test "a batch gives up after 100 repeats in a row, and no sooner" {
   set_time_limit(120s)
   batch = smallest_batch(3, :easy)
   var used = Set<Clues>()
-  for _ in 0..100 { used.add(batch.puzzle(3, used).clues) }
-  expect batch.puzzle(3, used) fails RanOut { number: 3 }
+  for _ in 0..100 {
+    used.add((batch.puzzle(3, used) else panic("it gave up early")).clues)
+  }
+
+  expect batch.page(1, edit used) fails RanOut { number: 3 }
 }
 
 test "a size is one side or two, each from 4 to 30" {

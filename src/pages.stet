@@ -18,6 +18,9 @@ pub table Kind | subtitle: Str | explanation: Str {
 }
 
 pub fn Page.svg(self, kind: Kind) -> Text {
+  // A key's loop is never drawn on a page of puzzles.
+  claim if kind == :puzzles { shaded_fence never called }
+
   var figures = List<Html>()
   for index, puzzle in @puzzles {
     place = @layout.place(puzzle.board.extent(), index)
@@ -76,9 +79,6 @@ fn caption(number: Int, puzzle: Puzzle, place: Place) -> Html {
 
 // Draws in the board's own units.
 fn figure(puzzle: Puzzle, kind: Kind, place: Place) -> Html {
-  // A puzzle's page gives nothing of its answer away.
-  claim if kind == :puzzles { shaded_fence never called }
-
   var layers: List<Html> = [backdrop(puzzle.board)]
   if puzzle.board.grid == :honeycomb { layers.push(guides(puzzle.board)) }
   layers.push(dots(puzzle.board))
