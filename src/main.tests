@@ -78,6 +78,16 @@ test "a disk that fills up leaves no puzzle without its key" with scenarios {
   })
 }
 
+test "the pages that it listed survive a power cut" with scenarios {
+  with_tool(() => {
+    listing = run_command("a -s 4 --seed 1").stdout
+    paths = listing.lines()[..2].map(name => "a/{name}")
+    saved = paths.map(path => read_file(path))
+    main_host().power_loss()
+    expect not saved.has(none) and paths.map(path => read_file(path)) == saved
+  })
+}
+
 // Runs the command, and returns the line of SVG that draws each puzzle's numbers.
 fn saved_numbers(options: Str) -> List<Text> {
   result = run_command("a {options}")
