@@ -85,7 +85,6 @@ fn Batch.page(self, number: Int, edit used: Set<Clues>) -> Page {
   var puzzles = List<Puzzle>()
   for index, draft in drafts {
     invariant puzzles.size == index
-    invariant every i, puzzle in puzzles { @asks_for(earlier + i + 1, puzzle.grade) }
     invariant puzzles.all_distinct(puzzle => puzzle.clues)
     invariant every puzzle in puzzles { used.has(puzzle.clues) }
 

@@ -157,8 +157,9 @@ pub proof fn joining(
   tracked_at(board, lines, far_ends, count, to, from)
   longer = lines + [edge]
   joined = far_ends.with_item_at(head, tail).with_item_at(tail, head)
-  after_line(board, lines, edge, head)
   after_line(board, lines, edge, tail)
+
+  // The two far ends are now the loose ends of one strand.
   prove head != tail and lines_at(board, longer, head) == 1 and lines_at(board, longer, tail) == 1
   prove strand_of(board, longer, head) == strand_of(board, longer, tail)
   ends_after_line(board, lines, edge, from, to, board.dots.size)
@@ -179,7 +180,6 @@ pub proof fn joining(
       if end_one_strand(board, longer, a, b) { joined[a] == b }
     }
   } by {
-    after_line(board, lines, edge, a)
     after_line(board, lines, edge, b)
     tracked_at(board, lines, far_ends, count, a, b)
   }
@@ -225,6 +225,8 @@ pub proof fn closing(
     (lines_at(board, lines, dot) == 1) == (dot == from or dot == to)
   } by {
     count_range(lines, line => ends_at(board.edges, line, dot))
+
+    // This strand has the whole loop, so any loose end is one of its two.
     prove if lines_at(board, lines, dot) == 1 { strand_of(board, lines, dot) == strand }
   }
 
