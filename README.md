@@ -39,6 +39,7 @@ of a hard or an expert puzzle may grade differently.
 
 **Checked on every puzzle as it's made,** with a proof that no puzzle skips the check:
 - The answer is one closed loop that meets no dot twice, so each dot has two lines or none.
+- The loop passes through at least two thirds of the dots.
 - From the numbers that are left, the solver at the puzzle's grade decides every edge, and finds
   that loop.
 - The solver at a lower level doesn't finish, and the grade is the one that you asked for.
@@ -53,7 +54,7 @@ don't say that those make a grid, how much a level deduces, or that the program 
   a separate, slow model of those words does. That model also judges each trial of hard and expert
   on 24 puzzles: none is cut short before 8 or 32 edges, and no contradiction is more than 6 edges
   beyond that.
-- That the boards are built correctly, that the loop winds, and that a puzzle is always found.
+- That the boards are built correctly, that the loop bends often, and that a puzzle is always found.
 - That the pages show each puzzle and its key faithfully, with the columns and rows that you asked
   for, that a puzzle's page doesn't show its answer, and that the printed list matches the pages.
   Answers are counted afresh from pages of 6x6, 7x7, 8x11, 4x30 and 30x4.

@@ -22,6 +22,9 @@ pub spec fn Fence.is_one_loop(self, board: Board) -> Bool {
     })
 }
 
+// It passes through at least two thirds of the dots.
+pub spec fn Fence.winds(self, board: Board) -> Bool { 3 * @dots.size >= 2 * board.dots.size }
+
 pub spec fn numbers_are_true(board: Board, fence: Fence, clues: [Int?]) -> Bool {
   clues.size == board.cells.size and every i in 0..clues.size {
     clues[i] is none or clues[i] == some(board.cells[i].sides.count(side => fence.edges.has(side)))
@@ -35,7 +38,9 @@ pub spec fn Fence.is_answer(self, board: Board, clues: [Int?]) -> Bool {
 
 // Walks along the fenced edges, and returns none unless they're all one loop.
 pub fn trace(board: Board, is_fenced: [Bool]) -> Fence? {
-  claim if result is some(fence) { fence.is_one_loop(board) }
+  claim if result is some(fence) {
+    fence.is_one_loop(board) and fence.edges.size == is_fenced.count(it => it)
+  }
 
   var edge = try is_fenced.find(true)
   start = board.edges[edge].from

@@ -53,6 +53,7 @@ fn Pasture.bends_around(self, board: Board, cell: Cell) -> Int {
 
 pub fn Pasture.fence(self, board: Board) -> Fence {
   claim result.is_one_loop(board)
+  claim if @is_winding(board) { result.winds(board) }
 
   fence.trace(board, @is_fenced) else panic("a flip always leaves one loop")
 }

@@ -14,6 +14,7 @@ pub type Puzzle {
   pub readonly grade: Level,
 }
   claim @fence.is_one_loop(@board)
+  claim @fence.winds(@board)
   // The answer has no loose end, branch or crossing.
   claim every dot in @board.dots { dot.edges.count(edge => @fence.edges.has(edge)) is 0 | 2 }
   claim numbers_are_true(@board, @fence, @clues)
@@ -68,7 +69,9 @@ fn all_clues(board: Board, fence: Fence) -> Clues {
 // board it usually is. So this reshapes the parts where the solver gets stuck.
 fn grow_solvable_fence(board: Board, level: Level, edit rng: Rng) -> Fence? {
   claim if result is some(fence) {
-    fence.is_one_loop(board) and recovers(board, fence, all_clues(board, fence), level)
+    fence.is_one_loop(board)
+      and fence.winds(board)
+      and recovers(board, fence, all_clues(board, fence), level)
   }
 
   var pasture = Pasture.grow(board, edit rng)
