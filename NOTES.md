@@ -29,7 +29,6 @@
 7. No puzzle comes twice in a batch.
 
 ## Other rules
-- A fence passes through at least two thirds of the dots.
 - Each number is tried for removal once, in a random order, at every level. So an easy puzzle has
   simpler steps than a hard one, but not many more numbers.
 - Every second row of a honeycomb is one cell shorter, and its edges are drawn as faint guides.
@@ -39,7 +38,8 @@
   with a shorter one.
 - A file's name has every option in it, so batches can share a folder. Repeating a batch replaces
   its own files with the same contents.
-- A page's keys are saved before its puzzles.
+- A page's keys are saved before its puzzles. A run that's stopped leaves only whole pages, and
+  perhaps one hidden file that ends in `.saving~`, which repeating the batch removes.
 - A batch stops once 100 tries in a row only repeat its earlier puzzles. Its finished pages stay.
 - The exit code is 2 for a wrong option, 1 if a page can't be saved or the puzzles run out, and 101
   if the list can't be printed. A closed pipe, as with `| head`, ends the batch early with 141.
