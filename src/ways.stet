@@ -53,6 +53,8 @@ pub fn Ways.with_count(slots: SlotCount, count: Int) -> Ways {
   ways
 }
 
+pub fn Ways.empty() -> Ways { Ways { bits: 0 } }
+
 fn Ways.only(way: Way) -> Ways {
   claim every other in 0..64 { result.has(other) == (other == way) }
 

@@ -1,0 +1,210 @@
+// A puzzle that's partly solved, and the steps that a person could take next. The rules are the
+// solver's, but here they're used one at a time, so that each step has a reason that can be told.
+import arrays
+import ./board { Board }
+import ./solver { Clues, Level }
+import ./ways { Ways }
+
+// The simplest comes first. `level` is the lowest grade that may use it.
+pub table StepKind | words: Str | level: Level {
+  dots             | "dots"     | :easy
+  count            | "count"    | :easy
+  closing          | "loop"     | :easy
+  corners          | "corners"  | :easy
+}
+
+pub data Mark { edge: Size, is_line: Bool }
+
+// A step relies on the numbers in `cells`. One with no marks has found that the sheet is
+// impossible.
+pub data Step {
+  kind: StepKind,
+  cells: List<Size> = [],
+  marks: List<Mark> = [],
+  dot: Size? = none,  // Where `dots` found it impossible.
+}
+
+pub type Sheet {
+  board: read Board,
+  clues: read Clues,
+  numbered: List<Size>,  // The cells that have a number.
+  marks: List<Bool?>,
+  // The ways that the marks leave to each dot and each numbered cell, taken by itself.
+  dot_ways: List<Ways>,
+  cell_ways: List<Ways>,
+  far_ends: List<Size>,  // For a dot that ends a strand, its other end. For a bare dot, itself.
+  strand_count: Int = 0,
+  is_closed: Bool = false,  // Whether some strand has met itself.
+}
+
+pub fn Sheet.new(board: read Board, clues: read Clues) -> Sheet {
+  cells = List.filled_by(clues.size, cell => Size(cell))
+  Sheet {
+    board,
+    clues,
+    numbered: cells.filter(cell => clues[cell] is not none),
+    marks: List<Bool?>.filled(board.edges.size, none),
+    dot_ways: board.dots.map(dot => {
+      Ways.with_count(dot.edges.size, 0).union(Ways.with_count(dot.edges.size, 2))
+    }),
+    cell_ways: cells.map(cell => match clues[cell] {
+      some(number) => Ways.with_count(board.cells[cell].sides.size, number)
+      none => Ways.empty()
+    }),
+    far_ends: List.filled_by(board.dots.size, dot => Size(dot)),
+  }
+}
+
+pub fn Sheet.is_open(self, edge: Size) -> Bool { @marks[edge] is none }
+
+pub fn Sheet.mark(edit self, mark: Mark) {
+  require @is_open(mark.edge)
+
+  @marks[mark.edge] = mark.is_line
+  edge = @board.edges[mark.edge]
+  for dot in [edge.from, edge.to] {
+    @dot_ways[dot] = @dot_ways[dot].intersection(ways_with(@board.dots[dot].edges, mark))
+  }
+
+  for cell in edge.cells {
+    @cell_ways[cell] = @cell_ways[cell].intersection(ways_with(@board.cells[cell].sides, mark))
+  }
+
+  if mark.is_line { @join(edge.from, edge.to) }
+}
+
+fn ways_with(edges: [Size], mark: Mark) -> Ways {
+  slot = edges.find(mark.edge) else panic("an edge is listed by its dots and its cells")
+  Ways.with_slot(slot, mark.is_line)
+}
+
+fn Sheet.join(edit self, from: Size, to: Size) {
+  (head, tail) = (@far_ends[from], @far_ends[to])
+  if head == to {
+    @is_closed = true
+    return
+  }
+
+  @strand_count += 1 - Int(head != from) - Int(tail != to)
+  @far_ends[head] = tail
+  @far_ends[tail] = head
+}
+
+// Returns a step of the simplest kind that finds anything.
+pub fn Sheet.next_step(self) -> Step? {
+  @dots_step() else @count_step() else @closing_step() else @corners_step()
+}
+
+// Returns the open edges about which all of these ways agree.
+fn Sheet.verdicts(self, edges: [Size], ways: Ways) -> List<Mark> {
+  var marks = List<Mark>()
+  for slot, edge in edges {
+    if @is_open(edge) and ways.verdict(slot) is some(is_line) { marks.push(Mark { edge, is_line }) }
+  }
+
+  marks
+}
+
+fn Sheet.dots_step(self) -> Step? {
+  if @dot_ways.find_where(ways => ways.is_empty()) is some(dot) { return Step { kind: :dots, dot } }
+
+  var waiting = List<Size>()
+  for index, dot in reverse @board.dots {
+    if not @verdicts(dot.edges, @dot_ways[index]).is_empty() { waiting.push(index) }
+  }
+
+  if waiting.is_empty() { return none }
+
+  // The newest dot is taken first, so that a line is followed to its end.
+  var sheet = copy self, marks = List<Mark>()
+  while waiting.pop() is some(dot) and not sheet.dot_ways[dot].is_empty() {
+    for mark in sheet.verdicts(@board.dots[dot].edges, sheet.dot_ways[dot]) {
+      sheet.mark(mark)
+      marks.push(mark)
+      waiting.push(@board.edges[mark.edge].other_end(dot))
+    }
+  }
+
+  Step { kind: :dots, marks }
+}
+
+fn Sheet.count_step(self) -> Step? {
+  for cell in @numbered {
+    if @number_step(:count, cell, @cell_ways[cell]) is some(step) { return step }
+  }
+
+  none
+}
+
+fn Sheet.corners_step(self) -> Step? {
+  for cell in @numbered {
+    if @number_step(:corners, cell, @read_with_corners(cell)) is some(step) { return step }
+  }
+
+  none
+}
+
+fn Sheet.number_step(self, kind: StepKind, cell: Size, ways: Ways) -> Step? {
+  if ways.is_empty() { return Step { kind, cells: [cell] } }
+  marks = @verdicts(@board.cells[cell].sides, ways)
+  if marks.is_empty() { none } else { Step { kind, cells: [cell], marks } }
+}
+
+// Returns the ways of a number that each of its corners allows.
+fn Sheet.read_with_corners(self, cell: Size) -> Ways {
+  var ways = @cell_ways[cell]
+  for corner, dot in @board.cells[cell].corners {
+    for (at_cell, at_dot) in @corner_ways(cell, corner) {
+      if @dot_ways[dot].intersection(at_dot).is_empty() { ways = ways.without(at_cell) }
+    }
+  }
+
+  ways
+}
+
+// The two sides at a corner can be marked in four ways. For each, this returns the cell's ways that
+// do so, and the dot's.
+fn Sheet.corner_ways(self, cell: Size, corner: Size) -> [(Ways, Ways); 4] {
+  sides = @board.cells[cell].sides
+  edges = @board.dots[@board.cells[cell].corners[corner]].edges
+  arrays.map([(false, false), (false, true), (true, false), (true, true)], are_lines => {
+    first = Mark { edge: sides[(corner + sides.size - 1) % sides.size], is_line: are_lines.0 }
+    second = Mark { edge: sides[corner], is_line: are_lines.1 }
+    (
+      ways_with(sides, first).intersection(ways_with(sides, second)),
+      ways_with(edges, first).intersection(ways_with(edges, second)),
+    )
+  })
+}
+
+// This relies on `dots` to have found any branch.
+fn Sheet.closing_step(self) -> Step? {
+  if @is_closed {
+    if @reason_to_stay_open(none) is some(cells) { return Step { kind: :closing, cells } }
+    marks = @open_edges().map(edge => Mark { edge, is_line: false })
+    return if marks.is_empty() { none } else { Step { kind: :closing, marks } }
+  }
+
+  for gap, ends in @board.edges {
+    if not @is_open(gap) or @far_ends[ends.from] != ends.to { continue }
+    cells = @reason_to_stay_open(gap) else continue
+    return Step { kind: :closing, cells, marks: [Mark { edge: gap, is_line: false }] }
+  }
+
+  none
+}
+
+fn Sheet.open_edges(self) -> List<Size> {
+  List.filled_by(@marks.size, edge => Size(edge)).filter(edge => @is_open(edge))
+}
+
+// Returns the cells that show why a closed strand wouldn't be the answer. That takes no cell if
+// there's another strand, and otherwise one whose number isn't met.
+fn Sheet.reason_to_stay_open(self, gap: Size?) -> List<Size>? {
+  if @strand_count > 1 { return List<Size>() }
+  unmet = try @numbered.first_where(cell => {
+    @clues[cell] != @board.cells[cell].sides.count(side => side == gap or @marks[side] == true)
+  })
+
+  [unmet]
+}

@@ -1,0 +1,105 @@
+import random
+import ./board { Grid }
+import ./model
+
+// Reads rows of squares such as "3. .1", where a dot is a cell with no number.
+fn read_puzzle(text: Str) -> (Board, Clues) {
+  rows = text.words().list()
+  clues = text.replace(" ", "").bytes.map(byte => byte.to_digit(10).map(digit => Int(digit)))
+  (Board(:square, rows[0].size, rows.size), clues)
+}
+
+// Shows a cell's sides clockwise from the top, as "=" for a line, "x" for a cross or "?".
+fn Sheet.sides_of(self, cell: Int) -> Text {
+  @board.cells[cell].sides
+    .map(side => match @marks[side] {
+      none => "?"
+      some(is_line) => if is_line { "=" } else { "x" }
+    })
+    .join("")
+}
+
+// Marks some cells' sides and takes a step. Returns its reason, and then the sides of `shown`.
+fn step_after(text: Str, drawn: [(Int, Str)], shown: Int) -> Text {
+  (board, clues) = read_puzzle(text)
+  var sheet = Sheet(board, clues)
+  for (cell, signs) in drawn {
+    for slot, sign in signs.bytes {
+      if sign != '?' {
+        sheet.mark(Mark { edge: board.cells[cell].sides[slot], is_line: sign == '=' })
+      }
+    }
+  }
+
+  step = sheet.next_step() else return "stuck"
+  for mark in step.marks { sheet.mark(mark) }
+  outcome: Text = if step.marks.is_empty() { "impossible" } else { sheet.sides_of(shown) }
+  "{step.kind.words} {step.cells} {outcome}"
+}
+
+test "dots come first, and are followed as far as they go" {
+  expect step_after("... ... ..0", [(0, "=x??")], 1) == "dots [] =??x"
+  expect step_after("... ... ...", [(0, "=??x")], 0) == "dots [] impossible"
+}
+
+test "a number is counted before any is read with its corners" {
+  expect step_after("3.. ... ..0", [], 8) == "count [8] xxxx"
+  expect step_after("3.. ... ...", [], 0) == "corners [0] =??="
+  expect step_after("... .1. ...", [(4, "=?=?")], 4) == "count [4] impossible"
+  expect step_after("... .2. ...", [], 4) == "stuck"
+}
+
+test "a strand is kept open by another strand, or else by a number that it names" {
+  strand = [(5, "===?"), (1, "?x??"), (6, "x?x?"), (9, "?x??")]
+  expect step_after(".... .... .... ...2", strand, 5) == "loop [15] ===x"
+  expect step_after(".... .... .... ...2", strand + [(14, "??=?")], 5) == "loop [] ===x"
+  expect step_after(".... .... .... ....", strand, 5) == "stuck"
+}
+
+test "a closed loop is the whole answer" {
+  closed = [(12, "===="), (7, "?x?x"), (11, "x?x?"), (13, "x?x?"), (17, "?x?x")]
+  expect step_after("..... ..... ..... ..... .....", closed, 0) == "loop [] xxxx"
+  expect step_after("..... ..... ..... ..... ....2", closed, 0) == "loop [24] impossible"
+  expect step_after("..... ..... ..... ..... .....", closed + [(2, "=???")], 0)
+    == "loop [] impossible"
+}
+
+// The marks come from any loop, and the numbers from another, so many sheets are impossible.
+test "a step holds for every loop that fits the marks and just the numbers that it names" {
+  set_time_limit(120s)
+  board = Board(each(Grid.all), 4, 3)
+  loops = model.all_loops(board)
+  var rng = random.new(1), seen = Set<(StepKind, Bool)>()
+  for _ in 0..150 {
+    counts = loops[rng.below(loops.size)].counts
+    clues: Clues = counts.map(count => if rng.below(3) == 0 { some(count) } else { none })
+    var sheet = Sheet(board, clues)
+    for edge, is_line in loops[rng.below(loops.size)].is_fenced {
+      if rng.below(12) == 0 { sheet.mark(Mark { edge, is_line }) }
+    }
+
+    var left = loops.filter(it => sheet.agrees_with(it))
+    while sheet.next_step() is some(step) {
+      seen.add((step.kind, step.marks.is_empty()))
+      fitting = left.filter(it => step.cells.all(cell => clues[cell] == it.counts[cell]))
+      if step.marks.is_empty() {
+        expect fitting.is_empty()
+        break
+      }
+
+      for mark in step.marks { sheet.mark(mark) }
+      expect fitting.all(it => sheet.agrees_with(it))
+      left.retain(it => sheet.agrees_with(it))
+    }
+  }
+
+  for kind in StepKind.all { expect seen.has((kind, false)) and seen.has((kind, true)) }
+}
+
+fn Sheet.agrees_with(self, answer: model.Loop) -> Bool {
+  for edge, mark in @marks {
+    if mark == not answer.is_fenced[edge] { return false }
+  }
+
+  true
+}
