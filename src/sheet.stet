@@ -1,7 +1,9 @@
 // A puzzle that's partly solved, and the steps that a person could take next. The rules are the
 // solver's, but here they're used one at a time, so that each step has a reason that can be told.
+part chain
+
 import arrays
-import ./board { Board }
+import ./board { Board, Point }
 import ./solver { Clues, Level }
 import ./ways { Ways }
 
@@ -11,6 +13,7 @@ pub table StepKind | words: Str | level: Level {
   count            | "count"    | :easy
   closing          | "loop"     | :easy
   corners          | "corners"  | :easy
+  chain            | "chain"    | :medium
 }
 
 pub data Mark { edge: Size, is_line: Bool }
@@ -92,7 +95,11 @@ fn Sheet.join(edit self, from: Size, to: Size) {
 
 // Returns a step of the simplest kind that finds anything.
 pub fn Sheet.next_step(self) -> Step? {
-  @dots_step() else @count_step() else @closing_step() else @corners_step()
+  @dots_step()
+    else @count_step()
+    else @closing_step()
+    else @corners_step()
+    else @chain_step(@numbered)
 }
 
 // Returns the open edges about which all of these ways agree.
@@ -138,7 +145,8 @@ fn Sheet.count_step(self) -> Step? {
 
 fn Sheet.corners_step(self) -> Step? {
   for cell in @numbered {
-    if @number_step(:corners, cell, @read_with_corners(cell)) is some(step) { return step }
+    ways = @read_with_corners(cell, @cell_ways[cell], @dot_ways)
+    if @number_step(:corners, cell, ways) is some(step) { return step }
   }
 
   none
@@ -150,12 +158,11 @@ fn Sheet.number_step(self, kind: StepKind, cell: Size, ways: Ways) -> Step? {
   if marks.is_empty() { none } else { Step { kind, cells: [cell], marks } }
 }
 
-// Returns the ways of a number that each of its corners allows.
-fn Sheet.read_with_corners(self, cell: Size) -> Ways {
-  var ways = @cell_ways[cell]
+// Returns those of a number's ways that each of its corners allows.
+fn Sheet.read_with_corners(self, cell: Size, take ways: Ways, dot_ways: [Ways]) -> Ways {
   for corner, dot in @board.cells[cell].corners {
     for (at_cell, at_dot) in @corner_ways(cell, corner) {
-      if @dot_ways[dot].intersection(at_dot).is_empty() { ways = ways.without(at_cell) }
+      if dot_ways[dot].intersection(at_dot).is_empty() { ways = ways.without(at_cell) }
     }
   }
 

@@ -49,6 +49,21 @@ test "a number is counted before any is read with its corners" {
   expect step_after("... .2. ...", [], 4) == "stuck"
 }
 
+test "a chain names just the numbers that it needs" {
+  expect step_after("...... .3.... ..2... ...3.. .2.... ......", [], 7) == "chain [7, 14, 21] =??="
+  expect step_after("...... .3.... ..3... ...3.. ...... ......", [], 7) == "chain [7, 14] =??="
+}
+
+test "two numbers that disagree about a corner are impossible" {
+  drawn = [(7, "?=x?"), (28, "x??x")]
+  expect step_after("...... ...... ..2... ...2.. ...... ......", drawn, 0)
+    == "chain [14, 21] impossible"
+}
+
+test "a number that decides an edge beyond its corner is a chain" {
+  expect step_after("2.. ... ...", [], 1) == "chain [0] =???"
+}
+
 test "a strand is kept open by another strand, or else by a number that it names" {
   strand = [(5, "===?"), (1, "?x??"), (6, "x?x?"), (9, "?x??")]
   expect step_after(".... .... .... ...2", strand, 5) == "loop [15] ===x"
@@ -93,7 +108,10 @@ test "a step holds for every loop that fits the marks and just the numbers that 
     }
   }
 
-  for kind in StepKind.all { expect seen.has((kind, false)) and seen.has((kind, true)) }
+  // A part of an impossible chain nearly always decides an edge first, so that has its own test.
+  for kind in StepKind.all {
+    expect seen.has((kind, false)) and (seen.has((kind, true)) or kind == :chain)
+  }
 }
 
 fn Sheet.agrees_with(self, answer: model.Loop) -> Bool {

@@ -5,7 +5,7 @@ import ./solver { Level }
 
 type Side = Int where 4 <= it <= 6
 
-test "the steps decide each edge once, as in the key" (
+test "the steps decide each edge once, as in the key, and need just the grade" (
   grid: Grid,
   columns: Side,
   rows: Side,
@@ -13,10 +13,12 @@ test "the steps decide each edge once, as in the key" (
 ) {
   set_time_limit(120s)
   var rng = random.new(seed)
-  puzzle = Puzzle.make(Board(grid, columns, rows), Level.easy, edit rng)
+  puzzle = Puzzle.make(Board(grid, columns, rows), each(Level.easy, Level.medium), edit rng)
   key = List.filled_by(puzzle.board.edges.size, edge => {
     Mark { edge, is_line: puzzle.fence.edges.has(edge) }
   })
 
-  expect steps_of(puzzle).flat_map(step => step.marks).sorted_by(mark => mark.edge) == key
+  steps = steps_of(puzzle)
+  expect steps.flat_map(step => step.marks).sorted_by(mark => mark.edge) == key
+  expect steps.map(step => Int(step.kind.level)).max() == Int(puzzle.grade)
 }

@@ -1,0 +1,94 @@
+// Finds a few numbers that decide something when their corners are carried between them.
+part of sheet
+
+// What some numbers say together. It marks no edge, so only corners carry anything.
+type Chain {
+  sheet: read Sheet,
+  dot_ways: List<Ways>,
+  cell_ways: List<Ways>,
+  is_linked: List<Bool>,  // For each cell, whether its number is in the chain.
+  has_found: Bool = false,
+}
+
+// Adds candidates until something is found. The last one was needed, so this starts again from
+// there, with the others nearest first. In the end, the chain finds nothing if any number is left
+// out.
+fn Sheet.chain_step(self, take candidates: List<Size>) -> Step? {
+  var needed = List<Size>()
+  loop {
+    var chain = Chain(self)
+    for cell in needed { chain.link(cell) }
+    if chain.has_found { return chain.step(needed.sorted()) }
+
+    last = try chain.link_until_found(candidates)
+    needed.push(candidates[last])
+    candidates.truncate(last)
+    center = @board.cells[needed[0]].center
+    candidates.sort_by_int(cell => squared_distance(@board.cells[cell].center, center))
+  }
+}
+
+fn squared_distance(a: Point, b: Point) -> Int { (a.x - b.x).pow(2) + (a.y - b.y).pow(2) }
+
+fn Chain.new(sheet: read Sheet) -> Chain {
+  is_linked = List.filled(sheet.clues.size, false)
+  Chain { sheet, dot_ways: sheet.dot_ways, cell_ways: sheet.cell_ways, is_linked }
+}
+
+// Returns the position of the last cell that it linked.
+fn Chain.link_until_found(edit self, cells: [Size]) -> Size? {
+  for index, cell in cells {
+    @link(cell)
+    if @has_found { return index }
+  }
+
+  none
+}
+
+// Adds a number, and carries corners until nothing changes.
+fn Chain.link(edit self, added: Size) {
+  board = @sheet.board
+  @is_linked[added] = true
+  var waiting: List<Size> = [added]
+  while waiting.pop() is some(cell) {
+    @cell_ways[cell] = @sheet.read_with_corners(cell, @cell_ways[cell], @dot_ways)
+    @has_found = @has_found or @sheet.finds_anything(board.cells[cell].sides, @cell_ways[cell])
+    for corner, dot in board.cells[cell].corners {
+      if not @carry(cell, corner) { continue }
+      @has_found = @has_found or @sheet.finds_anything(board.dots[dot].edges, @dot_ways[dot])
+      for edge in board.dots[dot].edges {
+        for other in board.edges[edge].cells {
+          if other != cell and @is_linked[other] { waiting.push_unique(other) }
+        }
+      }
+    }
+  }
+}
+
+// Narrows a dot to what this number says about its corner there, and returns whether that's new.
+fn Chain.carry(edit self, cell: Size, corner: Size) -> Bool {
+  edit ways = @dot_ways[@sheet.board.cells[cell].corners[corner]]
+  before = copy ways
+  for (at_cell, at_dot) in @sheet.corner_ways(cell, corner) {
+    if @cell_ways[cell].intersection(at_cell).is_empty() { ways = ways.without(at_dot) }
+  }
+
+  ways != before
+}
+
+fn Sheet.finds_anything(self, edges: [Size], ways: Ways) -> Bool {
+  ways.is_empty() or not @verdicts(edges, ways).is_empty()
+}
+
+// Every side of a cell ends at one of its corners, so the dots know all that the chain does.
+fn Chain.step(self, take cells: List<Size>) -> Step {
+  var marks = List<Mark>()
+  for dot in cells.flat_map(cell => @sheet.board.cells[cell].corners) {
+    if @dot_ways[dot].is_empty() { return Step { kind: :chain, cells } }
+    for mark in @sheet.verdicts(@sheet.board.dots[dot].edges, @dot_ways[dot]) {
+      marks.push_unique(mark)
+    }
+  }
+
+  Step { kind: :chain, cells, marks }
+}
