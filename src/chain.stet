@@ -23,12 +23,16 @@ fn Sheet.chain_step(self, take candidates: List<Size>) -> Step? {
     last = try chain.link_until_found(candidates)
     needed.push(candidates[last])
     candidates.truncate(last)
-    center = @board.cells[needed[0]].center
-    candidates.sort_by_int(cell => squared_distance(@board.cells[cell].center, center))
+    @sort_nearest_first(edit candidates, @board.cells[needed[0]].center)
   }
 }
 
-fn squared_distance(a: Point, b: Point) -> Int { (a.x - b.x).pow(2) + (a.y - b.y).pow(2) }
+fn Sheet.sort_nearest_first(self, edit cells: [Size], to: Point) {
+  cells.sort_by_int(cell => {
+    center = @board.cells[cell].center
+    (center.x - to.x).pow(2) + (center.y - to.y).pow(2)
+  })
+}
 
 fn Chain.new(sheet: read Sheet) -> Chain {
   is_linked = List.filled(sheet.clues.size, false)

@@ -1,10 +1,10 @@
 // A puzzle that's partly solved, and the steps that a person could take next. The rules are the
 // solver's, but here they're used one at a time, so that each step has a reason that can be told.
-part chain
+part chain, what_if
 
 import arrays
 import ./board { Board, Point }
-import ./solver { Clues, Level }
+import ./solver { Clues, Level, Refutation }
 import ./ways { Ways }
 
 // The simplest comes first. `level` is the lowest grade that may use it.
@@ -14,6 +14,7 @@ pub table StepKind | words: Str | level: Level {
   closing          | "loop"     | :easy
   corners          | "corners"  | :easy
   chain            | "chain"    | :medium
+  what_if          | "what if"  | :hard
 }
 
 pub data Mark { edge: Size, is_line: Bool }
@@ -24,7 +25,8 @@ pub data Step {
   kind: StepKind,
   cells: List<Size> = [],
   marks: List<Mark> = [],
-  dot: Size? = none,  // Where `dots` found it impossible.
+  dot: Size? = none,       // Where `dots` found it impossible.
+  trial: List<Step> = [],  // What follows if the mark of a `what if` were the other way.
 }
 
 pub type Sheet {
@@ -32,6 +34,7 @@ pub type Sheet {
   clues: read Clues,
   numbered: List<Size>,  // The cells that have a number.
   marks: List<Bool?>,
+  may_mark: List<Bool>,  // The edges that are open. A trial keeps to just some of them.
   // The ways that the marks leave to each dot and each numbered cell, taken by itself.
   dot_ways: List<Ways>,
   cell_ways: List<Ways>,
@@ -47,6 +50,7 @@ pub fn Sheet.new(board: read Board, clues: read Clues) -> Sheet {
     clues,
     numbered: cells.filter(cell => clues[cell] is not none),
     marks: List<Bool?>.filled(board.edges.size, none),
+    may_mark: List.filled(board.edges.size, true),
     dot_ways: board.dots.map(dot => {
       Ways.with_count(dot.edges.size, 0).union(Ways.with_count(dot.edges.size, 2))
     }),
@@ -64,6 +68,7 @@ pub fn Sheet.mark(edit self, mark: Mark) {
   require @is_open(mark.edge)
 
   @marks[mark.edge] = mark.is_line
+  @may_mark[mark.edge] = false
   edge = @board.edges[mark.edge]
   for dot in [edge.from, edge.to] {
     @dot_ways[dot] = @dot_ways[dot].intersection(ways_with(@board.dots[dot].edges, mark))
@@ -93,20 +98,24 @@ fn Sheet.join(edit self, from: Size, to: Size) {
   @far_ends[tail] = head
 }
 
-// Returns a step of the simplest kind that finds anything.
-pub fn Sheet.next_step(self) -> Step? {
+// Returns a step of the simplest kind that finds anything, short of a `what if`.
+pub fn Sheet.next_step(self) -> Step? { @simplest_step(@numbered, @numbered) }
+
+fn Sheet.simplest_step(self, for_corners: [Size], for_chain: [Size]) -> Step? {
   @dots_step()
     else @count_step()
     else @closing_step()
-    else @corners_step()
-    else @chain_step(@numbered)
+    else @corners_step(for_corners)
+    else @chain_step(for_chain)
 }
 
 // Returns the open edges about which all of these ways agree.
 fn Sheet.verdicts(self, edges: [Size], ways: Ways) -> List<Mark> {
   var marks = List<Mark>()
   for slot, edge in edges {
-    if @is_open(edge) and ways.verdict(slot) is some(is_line) { marks.push(Mark { edge, is_line }) }
+    if @may_mark[edge] and ways.verdict(slot) is some(is_line) {
+      marks.push(Mark { edge, is_line })
+    }
   }
 
   marks
@@ -143,8 +152,8 @@ fn Sheet.count_step(self) -> Step? {
   none
 }
 
-fn Sheet.corners_step(self) -> Step? {
-  for cell in @numbered {
+fn Sheet.corners_step(self, candidates: [Size]) -> Step? {
+  for cell in candidates {
     ways = @read_with_corners(cell, @cell_ways[cell], @dot_ways)
     if @number_step(:corners, cell, ways) is some(step) { return step }
   }
@@ -188,12 +197,12 @@ fn Sheet.corner_ways(self, cell: Size, corner: Size) -> [(Ways, Ways); 4] {
 fn Sheet.closing_step(self) -> Step? {
   if @is_closed {
     if @reason_to_stay_open(none) is some(cells) { return Step { kind: :closing, cells } }
-    marks = @open_edges().map(edge => Mark { edge, is_line: false })
+    marks = @markable_edges().map(edge => Mark { edge, is_line: false })
     return if marks.is_empty() { none } else { Step { kind: :closing, marks } }
   }
 
   for gap, ends in @board.edges {
-    if not @is_open(gap) or @far_ends[ends.from] != ends.to { continue }
+    if not @may_mark[gap] or @far_ends[ends.from] != ends.to { continue }
     cells = @reason_to_stay_open(gap) else continue
     return Step { kind: :closing, cells, marks: [Mark { edge: gap, is_line: false }] }
   }
@@ -201,8 +210,8 @@ fn Sheet.closing_step(self) -> Step? {
   none
 }
 
-fn Sheet.open_edges(self) -> List<Size> {
-  List.filled_by(@marks.size, edge => Size(edge)).filter(edge => @is_open(edge))
+fn Sheet.markable_edges(self) -> List<Size> {
+  List.filled_by(@marks.size, edge => Size(edge)).filter(edge => @may_mark[edge])
 }
 
 // Returns the cells that show why a closed strand wouldn't be the answer. That takes no cell if

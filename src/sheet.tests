@@ -109,7 +109,7 @@ test "a step holds for every loop that fits the marks and just the numbers that 
   }
 
   // A part of an impossible chain nearly always decides an edge first, so that has its own test.
-  for kind in StepKind.all {
+  for kind in StepKind.all.filter(kind => kind != :what_if) {
     expect seen.has((kind, false)) and (seen.has((kind, true)) or kind == :chain)
   }
 }
@@ -120,4 +120,20 @@ fn Sheet.agrees_with(self, answer: model.Loop) -> Bool {
   }
 
   true
+}
+
+test "a what if shows just the edges that its contradiction needs" {
+  (board, clues) = read_puzzle("..... ..... .33.. ..... ....1")
+  var sheet = Sheet(board, clues)
+  while sheet.next_step() is some(step) {
+    for mark in step.marks { sheet.mark(mark) }
+  }
+
+  left = board.cells[11].sides[3]
+  every_edge = sheet.markable_edges().filter(edge => edge != left)
+  step = sheet.what_if([Refutation { edge: left, is_fenced: false, followed: every_edge }], :expert)
+    else panic("the edge is open")
+  expect step.marks == [Mark { edge: left, is_line: true }]
+  expect step.trial.map(it => "{it.kind.words} {it.cells} {it.marks.size}").join(", ")
+    == "count [11] 3, dots [] 2, count [12] 0"
 }

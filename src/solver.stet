@@ -4,7 +4,7 @@
 // Each dot and each numbered cell is a "ring" of edges, with the ways in which those could still be
 // fenced. Deciding an edge narrows the ways of its rings, and an edge is decided once all the ways
 // of some ring agree about it.
-part proofs/soundness
+part proofs/soundness, refutations
 
 import ./board { Board }
 import ./fence { Fence, joins }
@@ -53,6 +53,7 @@ type Solver {
   strand_count: Int = 0,  // How many separate pieces of fence there are.
   far_ends: List<Size>,   // For a dot that ends a strand, its other end. For a bare dot, itself.
   undos: List<Undo> = [],
+  refutations: List<Refutation> = [],             // The trials that have ended in a contradiction.
   lines: ProofOnly<List<Size>> = proof_only([]),  // The strands' edges, oldest first.
 }
 
@@ -244,6 +245,7 @@ fn Solver.is_refuted(edit self, edge: Size, is_fenced: Bool, trial_length: Int) 
 
   var is_refuted = false
   @suppose(edge, is_fenced, trial_length) catch _ { is_refuted = true }
+  if is_refuted { @refutations.push(Refutation(edge, is_fenced, @undos)) }
 
   @take_back()
   @decided_count = decided_count

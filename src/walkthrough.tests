@@ -9,16 +9,20 @@ test "the steps decide each edge once, as in the key, and need just the grade" (
   grid: Grid,
   columns: Side,
   rows: Side,
+  level: Level,
   seed: u32,
 ) {
   set_time_limit(120s)
   var rng = random.new(seed)
-  puzzle = Puzzle.make(Board(grid, columns, rows), each(Level.easy, Level.medium), edit rng)
+  puzzle = Puzzle.make(Board(grid, columns, rows), level, edit rng)
   key = List.filled_by(puzzle.board.edges.size, edge => {
     Mark { edge, is_line: puzzle.fence.edges.has(edge) }
   })
 
   steps = steps_of(puzzle)
   expect steps.flat_map(step => step.marks).sorted_by(mark => mark.edge) == key
-  expect steps.map(step => Int(step.kind.level)).max() == Int(puzzle.grade)
+  expect steps.map(step => Int(step.kind.level)).max() == min(Int(level), Int(Level.hard))
+
+  // The solver's trials may pass their length by a few edges (solver.tests).
+  expect steps.all(step => step.trial.sum(it => it.marks.size) <= level.trial_length + 6)
 }

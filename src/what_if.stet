@@ -1,0 +1,56 @@
+// Retells one of the solver's trials in steps, without the edges that led nowhere.
+part of sheet
+
+// Takes the first of these trials whose edge is still open.
+pub fn Sheet.what_if(self, refutations: [Refutation], level: Level) -> Step? {
+  refutation = try refutations.first_where(it => @is_open(it.edge))
+  var supposed = copy self
+  supposed.mark(Mark { edge: refutation.edge, is_line: refutation.is_fenced })
+  @sort_nearest_first(edit supposed.numbered, @board.dots[@board.edges[refutation.edge].from].at)
+
+  // With fewer edges the steps may come out differently, and then have another edge to spare.
+  var edges = copy refutation.followed
+  loop {
+    trial = supposed.follow(edges, supposed.numbered, supposed.numbered)
+      else panic("the steps have all of the solver's rules")
+    edges = supposed.needed_edges(trial, level)
+    if edges.size == trial.sum(step => step.marks.size) {
+      marks = [Mark { edge: refutation.edge, is_line: not refutation.is_fenced }]
+      return Step { kind: :what_if, marks, trial }
+    }
+  }
+}
+
+// Leaves out each edge that the contradiction can do without.
+fn Sheet.needed_edges(self, trial: [Step], level: Level) -> List<Size> {
+  marked = trial.flat_map(step => step.marks).map(mark => mark.edge)
+
+  // Reading more numbers' corners puts one hard step in the place of a few simple ones. That's
+  // only worth it for a trial that's long for its level.
+  is_long = marked.size > level.trial_length
+  for_corners = if is_long { copy @numbered } else { cells_named_by(:corners, trial) }
+  for_chain = if is_long { copy @numbered } else { cells_named_by(:chain, trial) }
+  var needed = copy marked
+  for spare in reverse marked {
+    fewer = needed.filter(edge => edge != spare)
+    if @follow(fewer, for_corners, for_chain) is not none { needed = fewer }
+  }
+
+  needed
+}
+
+fn cells_named_by(kind: StepKind, steps: [Step]) -> List<Size> {
+  steps.filter(step => step.kind == kind).flat_map(step => step.cells)
+}
+
+// Returns steps that mark only these edges and end in a contradiction, if there are any.
+fn Sheet.follow(self, edges: [Size], for_corners: [Size], for_chain: [Size]) -> List<Step>? {
+  var sheet = Sheet { ..self, may_mark: List.filled(@marks.size, false) }, steps = List<Step>()
+  for edge in edges { sheet.may_mark[edge] = @is_open(edge) }
+  loop {
+    step = try sheet.simplest_step(for_corners, for_chain)
+    for mark in step.marks { sheet.mark(mark) }
+    steps.push(step)
+    if step.marks.is_empty() { return steps }
+  }
+}
