@@ -3,7 +3,7 @@ import parallel
 import random
 import ./board { Board, Grid }
 import ./layout { Layout }
-import ./pages { Kind, Page }
+import ./pages { Page }
 import ./puzzle { Puzzle }
 import ./solver { Clues, Level }
 
@@ -103,9 +103,9 @@ fn Batch.page(self, number: Int, edit used: Set<Clues>) -> Page {
 
 // The name has all that decides a page's contents. So batches can share a folder, and one never
 // replaces another's puzzles or keys.
-pub fn Batch.file_name(self, page: Int, kind: Kind) -> Text {
+pub fn Batch.file_name(self, page: Int, ending: Str) -> Text {
   level = @level?.name else "mixed"
-  "{@grid.name}-{@size}-{level}-count{@count}-seed{@seed}-page{page.zero_pad(3)}-{kind.name}.svg"
+  "{@grid.name}-{@size}-{level}-count{@count}-seed{@seed}-page{page.zero_pad(3)}-{ending}"
 }
 
 // Each number has its own stream of puzzles, and takes the first that hasn't been used.

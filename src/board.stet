@@ -12,8 +12,9 @@ pub table Grid | row_height: Int | half_cell_height: Int {
   honeycomb    | 87              | 58
 }
 
-// Side `i` runs clockwise from corner `i` to the next corner.
-pub data Cell { center: Point, corners: List<Size>, sides: List<Size> }
+// Side `i` runs clockwise from corner `i` to the next corner. Rows count from the top, and columns
+// from their own row's left, both from 1.
+pub data Cell { row: Int, column: Int, center: Point, corners: List<Size>, sides: List<Size> }
 
 // An edge on the border has one cell, and any other has two.
 pub data Edge { from: Size, to: Size, cells: List<Size> }
@@ -58,7 +59,7 @@ pub fn Board.new(grid: Grid, columns: Int, rows: Int) -> Board {
         corners.push(dot)
       }
 
-      board.add_cell(center, corners)
+      board.add_cell(row + 1, column + 1, center, corners)
     }
   }
 
@@ -72,7 +73,15 @@ fn corner_offsets(grid: Grid) -> List<(Int, Int)> {
   }
 }
 
-fn Board.add_cell(edit self, center: Point, take corners: List<Size>) {
+// These are in the order of a cell's `sides`.
+pub fn Grid.side_names(self) -> List<Text> {
+  match self {
+    :square => ["top", "right", "bottom", "left"]
+    :honeycomb => ["upper-right", "right", "lower-right", "lower-left", "left", "upper-left"]
+  }
+}
+
+fn Board.add_cell(edit self, row: Int, column: Int, center: Point, take corners: List<Size>) {
   var sides = List<Size>()
   for i, from in corners {
     to = corners[(i + 1) % corners.size]
@@ -81,7 +90,7 @@ fn Board.add_cell(edit self, center: Point, take corners: List<Size>) {
     sides.push(side)
   }
 
-  @cells.push(Cell { center, corners, sides })
+  @cells.push(Cell { row, column, center, corners, sides })
 }
 
 fn Board.add_edge(edit self, from: Size, to: Size) -> Size {

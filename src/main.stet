@@ -1,18 +1,22 @@
 import cli
 import io
+import parallel
 import ./batch { Batch, BoardSize, Count, Seed }
 import ./board { Grid }
-import ./pages { Kind, Page }
+import ./pages { Page }
 import ./solver { Level }
+import ./walkthrough { Walkthrough }
+import ./wording
 
 // Makes loop puzzles, and saves them and their keys as SVG pages.
 data Options {
-  folder: cli.File,                                     // where to save the pages
-  grid: Grid = :square,                                 // the shape of the cells
+  folder: cli.File,  // where to save the pages
+  grid: Grid = :square,  // the shape of the cells
   size: BoardSize = BoardSize { columns: 7, rows: 7 },  // cells across and down, from 4 to 30
-  level: Level?,                                        // how hard; without it, each level in turn
-  count: Count = 4,                                     // how many puzzles to make
-  seed: Seed?,                                          // repeats a batch; without it, a new one
+  level: Level?,  // how hard; without it, each level in turn
+  count: Count = 4,  // how many puzzles to make
+  seed: Seed?,  // repeats a batch; without it, a new one
+  hints: Bool,  // also save the steps that solve each puzzle
 }
 
 Options is cli.Cli {
@@ -26,20 +30,41 @@ Options is cli.Cli {
 // These are short enough to type, and many enough that a batch is unlikely to come twice.
 const random_seeds = 1_000_000_000
 
-fn save_batch(batch: Batch, folder: Path) {
+data File { ending: Text, contents: Text }
+
+// Returns a page's files in the order that they're listed, which begins with its puzzles.
+fn files_of(page: Page, has_hints: Bool) -> List<File> {
+  var files: List<File> = [
+    File { ending: "puzzles.svg", contents: page.svg(:puzzles) },
+    File { ending: "keys.svg", contents: page.svg(:keys) },
+  ]
+
+  if has_hints {
+    walkthroughs = parallel.map(page.puzzles, puzzle => Walkthrough(puzzle))
+    steps = wording.steps_text(page.first_number, walkthroughs)
+    files.push(File { ending: "steps.txt", contents: steps })
+  }
+
+  files
+}
+
+fn save_batch(batch: Batch, has_hints: Bool, folder: Path) {
   io.make_folders(folder)
   batch.each_page(page => {
-    // The keys go first, so that a run that's cut short leaves no puzzle without its key.
-    for kind in [Kind.keys, Kind.puzzles] {
-      io.save("{folder}/{batch.file_name(page.number, kind)}", page.svg(kind))
+    files = files_of(page, has_hints)
+
+    // The puzzles go last, so that a run that's cut short leaves none without its key or its hints.
+    for turn in 1..=files.size {
+      file = files[turn % files.size]
+      io.save("{folder}/{batch.file_name(page.number, file.ending)}", file.contents)
     }
 
-    print_page(batch, page)
+    for file in files { Console.print(batch.file_name(page.number, file.ending)) }
+    print_grades(page)
   })
 }
 
-fn print_page(batch: Batch, page: Page) {
-  for kind in Kind.all { Console.print(batch.file_name(page.number, kind)) }
+fn print_grades(page: Page) {
   for index, puzzle in page.puzzles {
     shown = puzzle.clues.count(clue => clue is not none).with_noun("number", "numbers")
     Console.print(
@@ -58,6 +83,9 @@ fn main() -> u8 {
     seed: options.seed else Random.below(random_seeds),
   }
 
-  save_batch(batch, options.folder.path()) catch e { return io.report(1, "oneloop: {e}") }
+  save_batch(batch, options.hints, options.folder.path()) catch e {
+    return io.report(1, "oneloop: {e}")
+  }
+
   0
 }

@@ -119,3 +119,39 @@ test "no puzzle comes twice in a long batch on the smallest board" with scenario
     expect numbers.size == 600 and Set.of(numbers).size == 600
   })
 }
+
+// Runs the command with hints, and returns its first page's steps, from the first heading on.
+fn saved_steps(options: Str) -> Text {
+  result = run_command("a {options} --hints")
+  name = result.stdout.lines().first_where(line => line.ends_with("-steps.txt"))
+    else panic("no steps are listed")
+  text = read_file("a/{name}") else panic("a listed file is missing")
+  text[text.find_bytes("No. 1: ") else panic("there's no heading")..]
+}
+
+test "the first step names its kind, its number and its edges" with scenarios {
+  (options, step) = each(
+    ("--seed 2", "corners r1c4: cross r1c4 top, cross r1c4 right"),
+    (
+      "--seed 3",
+      "count r2c3: cross r2c3 top, cross r2c3 right, cross r2c3 bottom, cross r2c3 left",
+    ),
+    (
+      "--seed 6 --grid honeycomb",
+      "corners r3c1: line r3c1 lower-left, line r3c1 left, line r3c1 upper-left",
+    ),
+  )
+  with_tool(() => {
+    expect saved_steps("--size 4 --level easy --count 1 {options}").lines()[..2].join("\n")
+      == "No. 1: easy\n1. {step}"
+  })
+}
+
+test "each puzzle's steps need just its grade" with scenarios {
+  with_tool(() => {
+    text = saved_steps("--seed 1")
+    puzzles = text.split_text("No. ").list()[1..]
+    expect puzzles.map(steps => steps.contains("what if")) == [false, false, true, true]
+    expect not puzzles[0].contains("chain") and puzzles[1].contains("chain")
+  })
+}

@@ -3,7 +3,33 @@ import ./puzzle { Puzzle }
 import ./sheet { Sheet, Step }
 import ./solver
 
-pub fn steps_of(puzzle: Puzzle) -> List<Step> {
+pub type Walkthrough { pub readonly puzzle: Puzzle, pub readonly steps: List<Step> }
+  // Every edge is decided exactly once.
+  claim every edge in 0..@puzzle.board.edges.size {
+    @steps.flat_map(step => step.marks).count(mark => mark.edge == edge) == 1
+  }
+  // Every step agrees with the key.
+  claim every step in @steps {
+    every mark in step.marks { mark.is_line == @puzzle.fence.edges.has(mark.edge) }
+  }
+  // No step's kind is beyond the grade, and no `what if` has another inside it.
+  claim every step in @steps {
+    Int(step.kind.level) <= Int(@puzzle.grade)
+      and every inner in step.trial { inner.kind != :what_if }
+  }
+
+pub fn Walkthrough.new(take puzzle: Puzzle) -> Walkthrough {
+  claim result.puzzle == old puzzle
+
+  steps = find_steps(puzzle)
+  if not solves(steps, puzzle) {
+    panic("the steps have just the rules that graded the puzzle")
+  }
+
+  Walkthrough { puzzle, steps }
+}
+
+fn find_steps(puzzle: Puzzle) -> List<Step> {
   var sheet = Sheet(puzzle.board, puzzle.clues), steps = List<Step>()
   refutations = solver.refutations(puzzle.board, puzzle.clues, puzzle.grade) catch _ {
     panic("a puzzle that has an answer is never impossible")
@@ -16,4 +42,17 @@ pub fn steps_of(puzzle: Puzzle) -> List<Step> {
   }
 
   steps
+}
+
+fn solves(steps: [Step], puzzle: Puzzle) -> Bool {
+  marks = steps.flat_map(step => step.marks)
+  for edge in 0..puzzle.board.edges.size {
+    if marks.count(mark => mark.edge == edge) != 1 { return false }
+  }
+
+  steps.all(step => {
+    step.marks.all(mark => mark.is_line == puzzle.fence.edges.has(mark.edge))
+      and Int(step.kind.level) <= Int(puzzle.grade)
+      and step.trial.all(inner => inner.kind != :what_if)
+  })
 }

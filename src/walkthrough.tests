@@ -19,7 +19,7 @@ test "the steps decide each edge once, as in the key, and need just the grade" (
     Mark { edge, is_line: puzzle.fence.edges.has(edge) }
   })
 
-  steps = steps_of(puzzle)
+  steps = Walkthrough(puzzle).steps
   expect steps.flat_map(step => step.marks).sorted_by(mark => mark.edge) == key
   expect steps.map(step => Int(step.kind.level)).max() == min(Int(level), Int(Level.hard))
 
