@@ -1,5 +1,6 @@
 // These tests run the real main on a simulated machine.
 import server/scenarios { CommandResult, main_host, read_file, run_command }
+import ./sheet { StepKind }
 
 fn with_tool(scene: fn()) {
   scenarios.run(main, autostart: false, files: [("taken", "")], scene)
@@ -153,5 +154,19 @@ test "each puzzle's steps need just its grade" with scenarios {
     puzzles = text.split_text("No. ").list()[1..]
     expect puzzles.map(steps => steps.contains("what if")) == [false, false, true, true]
     expect not puzzles[0].contains("chain") and puzzles[1].contains("chain")
+  })
+}
+
+test "the steps begin by explaining their grid's names, and every kind" with scenarios {
+  grid = each(Grid.all)
+  with_tool(() => {
+    _ = run_command("a -g {grid.name} -s 4 -n 1 --seed 1 --hints")
+    text =
+      read_file("a/{grid.name}-4x4-mixed-count1-seed1-page001-steps.txt") else panic("no steps")
+    guide = text.cut_text("No. 1: ").0
+    expect grid.side_names().all(side => guide.contains(side))
+    for kind in StepKind.all {
+      expect guide.contains("\n\"{kind.words}\"") and guide.contains("\n    {kind.words}")
+    }
   })
 }

@@ -1,11 +1,14 @@
 // Puts the steps of a page's puzzles into words.
 import ./board { Board }
+import ./guide
 import ./sheet { Mark, Step }
 import ./walkthrough { Walkthrough }
 
 // The first puzzle has the number `first_number`.
 pub fn steps_text(first_number: Int, walkthroughs: [Walkthrough]) -> Text {
-  var text = ""
+  require not walkthroughs.is_empty()
+
+  var text = guide.guide(walkthroughs[0].puzzle.board.grid)
   for index, walkthrough in walkthroughs {
     board = walkthrough.puzzle.board
     text.add("\nNo. {first_number + index}: {walkthrough.puzzle.grade.name}\n")
