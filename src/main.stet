@@ -10,13 +10,13 @@ import ./wording
 
 // Makes loop puzzles, and saves them and their keys as SVG pages.
 data Options {
-  folder: cli.File,  // where to save the pages
-  grid: Grid = :square,  // the shape of the cells
+  folder: cli.File,                                     // where to save the pages
+  grid: Grid = :square,                                 // the shape of the cells
   size: BoardSize = BoardSize { columns: 7, rows: 7 },  // cells across and down, from 4 to 30
-  level: Level?,  // how hard; without it, each level in turn
-  count: Count = 4,  // how many puzzles to make
-  seed: Seed?,  // repeats a batch; without it, a new one
-  hints: Bool,  // also save the steps that solve each puzzle
+  level: Level?,                                        // how hard; without it, each level in turn
+  count: Count = 4,                                     // how many puzzles to make
+  seed: Seed?,                                          // repeats a batch; without it, a new one
+  hints: Bool,                                          // also save steps, and a map of them
 }
 
 Options is cli.Cli {
@@ -41,6 +41,8 @@ fn files_of(page: Page, has_hints: Bool) -> List<File> {
 
   if has_hints {
     walkthroughs = parallel.map(page.puzzles, puzzle => Walkthrough(puzzle))
+    map = page.hints_svg(walkthroughs.map(walkthrough => walkthrough.step_numbers()))
+    files.push(File { ending: "hints.svg", contents: map })
     steps = wording.steps_text(page.first_number, walkthroughs)
     files.push(File { ending: "steps.txt", contents: steps })
   }

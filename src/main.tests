@@ -62,7 +62,7 @@ test "a wrong option exits with 2, and says which" with scenarios {
 
 test "a folder that can't be made exits with 1" with scenarios {
   with_tool(() => {
-    expect run_command("taken/a")
+    expect run_command(each("taken/a", "taken/a --seed 1 --hints"))
       == CommandResult { exit_code: 1, stderr: "oneloop: \"taken/a\": it isn't a folder\n" }
   })
 }
@@ -168,5 +168,58 @@ test "the steps begin by explaining their grid's names, and every kind" with sce
     for kind in StepKind.all {
       expect guide.contains("\n\"{kind.words}\"") and guide.contains("\n    {kind.words}")
     }
+  })
+}
+
+test "hints are listed after each page's keys, and change nothing else" with scenarios {
+  (options, name, pages) = each(
+    ("--size 4 --level easy --count 1 --seed 2", "square-4x4-easy-count1-seed2", [[8]]),
+    ("--size 4 --level easy --count 1 --seed 3", "square-4x4-easy-count1-seed3", [[6]]),
+    (
+      "-g honeycomb --size 4 --level easy --count 1 --seed 6",
+      "honeycomb-4x4-easy-count1-seed6",
+      [[5]],
+    ),
+    ("--seed 1", "square-7x7-mixed-count4-seed1", [[22, 21, 20, 18]]),
+    (
+      "-g honeycomb -s 4 -l expert -n 7 --seed 1",
+      "honeycomb-4x4-expert-count7-seed1",
+      [[5, 4, 5, 6, 5, 7], [5]],
+    ),
+    ("--size 30x4 --level hard --count 1 --seed 5", "square-30x4-hard-count1-seed5", [[47]]),
+  )
+  with_tool(() => {
+    plain = run_command("a {options}").stdout
+    counts = plain.lines().filter_map(line => line.cut_text(", ").1?.cut(' ').0.to_int())
+    expect counts == pages.flat_map(page => page)
+
+    var expected = copy plain
+    for index, _ in pages {
+      page = "{name}-page{(index + 1).zero_pad(3)}"
+      expected = expected.replace(
+        "{page}-keys.svg\n",
+        "{page}-keys.svg\n{page}-hints.svg\n{page}-steps.txt\n",
+      )
+      expect read_file("a/{page}-hints.svg") is none and read_file("a/{page}-steps.txt") is none
+    }
+
+    expect expected.lines().size == 4 * pages.size + counts.size
+    expect run_command("b {options} --hints") == CommandResult { exit_code: 0, stdout: expected }
+    for file in plain.lines().filter(line => line.ends_with(".svg")) {
+      expect read_file("a/{file}") is not none and read_file("a/{file}") == read_file("b/{file}")
+    }
+  })
+}
+
+test "a disk that fills up leaves no puzzle without its hints" with scenarios {
+  with_tool(() => {
+    main_host().edit_disk(disk => { disk.free_bytes = 2000 * each(0..12) })
+    result = run_command("a -s 4 -n 1 --seed 1 --hints")
+    saved = ["keys.svg", "hints.svg", "steps.txt", "puzzles.svg"].map(ending => {
+      read_file("a/square-4x4-mixed-count1-seed1-page001-{ending}") is not none
+    })
+
+    expect saved.reversed().is_sorted()
+    expect result.exit_code == if saved[3] { 0 } else { 1 }
   })
 }

@@ -1,7 +1,8 @@
-// Draws pages of puzzles, and of their keys, as SVG.
+// Draws pages of puzzles, their keys and their hints, as SVG.
 import markup
 import ./board { Board, Point, cell_width }
 import ./fence { Fence }
+import ./hint_map
 import ./layout { Layout, Place, margin, page_height, page_width }
 import ./puzzle { Puzzle }
 import ./solver { Clues, Level }
@@ -21,11 +22,54 @@ pub fn Page.svg(self, kind: Kind) -> Text {
   // A key's loop is never drawn on a page of puzzles.
   claim if kind == :puzzles { shaded_fence never called }
 
+  footer = (kind.explanation, "Each number tells how many sides of its cell the loop uses.")
+  @document(kind.subtitle, footer, (index, _) => {
+    puzzle = @puzzles[index]
+    var layers: List<Html> = [backdrop(puzzle.board, backdrop_border)]
+    if puzzle.board.grid == :honeycomb { layers.push(guides(puzzle.board)) }
+    layers.push(dots(puzzle.board))
+    if kind == :keys { layers.push(shaded_fence(puzzle.board, puzzle.fence)) }
+    layers + [numbers(puzzle.board, puzzle.clues)]
+  })
+}
+
+// For each puzzle, `step_numbers` has the step that decides each edge.
+pub fn Page.hints_svg(self, step_numbers: [List<Int>]) -> Text {
+  require step_numbers.size == @puzzles.size
+
+  // Nor is it drawn on a page of hints.
+  claim shaded_fence never called
+
+  footer = (
+    "Find the lowest-numbered edge that you haven't decided. Read that step only if you're still stuck.",
+    "Small numbers are steps. r2c3 is row 2, third cell from that row's left.",
+  )
+  @document("Hints", footer, (index, cell_size) => {
+    board = @puzzles[index].board
+    [
+      backdrop(board, hint_map.border(cell_size)),
+      guides(board),
+      dots(board),
+      numbers(board, @puzzles[index].clues),
+      hint_map.tags(board, step_numbers[index]),
+      hint_map.labels(board, cell_size),
+    ]
+  })
+}
+
+// `draw` is given a puzzle's index and its cells' width on paper, and draws in the board's own
+// units.
+fn Page.document(
+  self,
+  subtitle: Str,
+  footer: (Str, Str),
+  draw: fn(Int, Int) -> List<Html>,
+) -> Text {
   var figures = List<Html>()
   for index, puzzle in @puzzles {
     place = @layout.place(puzzle.board.extent(), index)
     figures.push(caption(@first_number + index, puzzle, place))
-    figures.push(figure(puzzle, kind, place))
+    figures.push(figure(draw(index, place.cell_size), place))
   }
 
   right = page_width - margin
@@ -35,11 +79,11 @@ pub fn Page.svg(self, kind: Kind) -> Text {
     {print_style()}
     <rect width='{page_width}' height='{page_height}' fill='#fff'/>
     <text x='{margin}' y='{margin + 50}' font-size='64' font-weight='bold'>One Loop Around Numbers</text>
-    <text x='{right}' y='{margin + 50}' font-size='40' text-anchor='end'>{kind.subtitle}, page {@number}</text>
+    <text x='{right}' y='{margin + 50}' font-size='40' text-anchor='end'>{subtitle}, page {@number}</text>
     <line x1='{margin}' y1='{margin + 85}' x2='{right}' y2='{margin + 85}' stroke='#1d2733' stroke-width='3'/>
     {figures}<g font-size='32' fill='#5b6672'>
-    <text x='{margin}' y='{bottom - 22}'>{kind.explanation}</text>
-    <text x='{margin}' y='{bottom + 22}'>Each number tells how many sides of its cell the loop uses.</text>
+    <text x='{margin}' y='{bottom - 22}'>{footer.0}</text>
+    <text x='{margin}' y='{bottom + 22}'>{footer.1}</text>
     <text x='{right}' y='{bottom + 22}' text-anchor='end'>Seed {@seed}</text>
     </g>
     </svg>
@@ -77,26 +121,19 @@ fn caption(number: Int, puzzle: Puzzle, place: Place) -> Html {
     """
 }
 
-// Draws in the board's own units.
-fn figure(puzzle: Puzzle, kind: Kind, place: Place) -> Html {
-  var layers: List<Html> = [backdrop(puzzle.board)]
-  if puzzle.board.grid == :honeycomb { layers.push(guides(puzzle.board)) }
-  layers.push(dots(puzzle.board))
-  if kind == :keys { layers.push(shaded_fence(puzzle.board, puzzle.fence)) }
-  layers.push(numbers(puzzle.board, puzzle.clues))
-
+fn figure(layers: [Html], place: Place) -> Html {
   scale = F64(place.cell_size) / F64(cell_width)
   "<g class='board' transform='translate({place.left} {place.top}) scale({scale})'>\n{layers}</g>\n"
 }
 
 // Without it, the dots of boards that are side by side look like one board.
-fn backdrop(board: Board) -> Html {
+fn backdrop(board: Board, border: Int) -> Html {
   extent = board.extent()
-  (width, height) = (extent.x + 2 * backdrop_border, extent.y + 2 * backdrop_border)
-  "<rect x='{-backdrop_border}' y='{-backdrop_border}' width='{width}' height='{height}' rx='16' fill='#f6f5f0'/>\n"
+  (width, height) = (extent.x + 2 * border, extent.y + 2 * border)
+  "<rect x='{-border}' y='{-border}' width='{width}' height='{height}' rx='16' fill='#f6f5f0'/>\n"
 }
 
-// From dots alone it's hard to see which six make a hexagon.
+// From dots alone it's hard to see which six make a hexagon, or which edge a tag is on.
 fn guides(board: Board) -> Html {
   path = board.edges
     .map(edge => "M{pair(board.dots[edge.from].at)}L{pair(board.dots[edge.to].at)}")

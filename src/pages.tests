@@ -26,3 +26,18 @@ test "only the keys show the fences" {
   expect page.svg(:puzzles).count("<polygon") == 0
   expect page.svg(:keys).count("<polygon") == 2
 }
+
+test "a page of hints has each puzzle's caption, labels and steps, and no fence" {
+  page = sample_page(each(Grid.all))
+  edges = page.puzzles[0].board.edges.size
+  svg = page.hints_svg(List.filled(2, List.filled_by(edges, edge => 100 + edge)))
+  for words in ["Hints, page 3<", "Seed 42<", "No. 7<", ">easy<", "No. 8<", ">hard<"] {
+    expect svg.count(words) == 1
+  }
+
+  for words in [">r1<", ">r5<", ">c1<", ">c5<", ">100<", ">{99 + edges}<"] {
+    expect svg.count(words) == 2
+  }
+
+  expect svg.count("<polygon") == 0
+}

@@ -29,6 +29,19 @@ pub fn Walkthrough.new(take puzzle: Puzzle) -> Walkthrough {
   Walkthrough { puzzle, steps }
 }
 
+// Returns, for each edge, the number of the step that decides it. They're numbered from 1.
+pub fn Walkthrough.step_numbers(self) -> List<Int> {
+  claim result.size == @puzzle.board.edges.size
+  claim every edge, number in result {
+    1 <= number <= @steps.size and @steps[number - 1].marks.any(mark => mark.edge == edge)
+  }
+
+  List.filled_by(@puzzle.board.edges.size, edge => {
+    index = @steps.find_where(step => step.marks.any(mark => mark.edge == edge))
+    1 + (index else panic("every edge is decided"))
+  })
+}
+
 fn find_steps(puzzle: Puzzle) -> List<Step> {
   var sheet = Sheet(puzzle.board, puzzle.clues), steps = List<Step>()
   refutations = solver.refutations(puzzle.board, puzzle.clues, puzzle.grade) catch _ {
