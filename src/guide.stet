@@ -1,4 +1,4 @@
-// What a newcomer needs to know to read the steps.
+// What a newcomer needs to know to read the steps. test/hints.py checks that each example follows.
 import ./board { Grid }
 
 data Examples {

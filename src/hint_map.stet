@@ -6,9 +6,9 @@ import ./board { Board, cell_width }
 
 // On paper, in tenths of a millimeter. The labels have to fit under a caption, and inside what a
 // printer can reach of the page's margin.
-const border_on_paper = 45
-const label_on_paper = 21
-const clearance_on_paper = 8
+const border_on_paper = 44
+const label_on_paper = 20
+const clearance_on_paper = 7
 
 const largest_label = 26
 const tag_height = 21
@@ -26,7 +26,9 @@ table tag_width(step: Int) -> Int {
   else    => 44
 }
 
-fn in_board_units(on_paper: Int, cell_size: Int) -> Int { on_paper * cell_width / cell_size }
+fn in_board_units(on_paper: Int, cell_size: Int) -> Int {
+  (on_paper * cell_width).ceil_div(cell_size)
+}
 
 // Returns how far the labels may reach beyond the board.
 pub fn border(cell_size: Int) -> Int { in_board_units(border_on_paper, cell_size) }
