@@ -41,10 +41,10 @@ if not shutil.which("chromium"):
     sys.exit()
 
 for options in ("pages --seed 1", "pages --seed 1 -g honeycomb -s 30 -n 1"):
-    subprocess.run([os.environ["PROGRAM"], *options.split()], check=True, stdout=subprocess.DEVNULL)
+    subprocess.run([os.environ["PROGRAM"], *options.split(), "--hints"], check=True, stdout=subprocess.DEVNULL)
 
-paths = sorted(Path("pages").iterdir())
-assert len(paths) == 4
+paths = sorted(Path("pages").glob("*.svg"))
+assert len(paths) == 6
 for path in paths:
     for paper in ("A4", "letter"):
         check(path, paper)

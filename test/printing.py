@@ -5,19 +5,20 @@ Lengths are in millimeters, and come from the pages alone.
 """
 import glob
 import itertools
+import math
 import os
 import re
 import subprocess
 import xml.etree.ElementTree as xml
-from collections import namedtuple
+from collections import defaultdict, namedtuple
 
 SVG = "{http://www.w3.org/2000/svg}"
 PIPS = {"easy": "*---", "medium": "**--", "hard": "***-", "expert": "****"}
-PAINT = {"fill", "stroke", "stroke-width", "font-size", "text-anchor"}
+PAINT = {"fill", "stroke", "stroke-width", "font-size", "font-style", "text-anchor"}
 
 # Any other attribute, such as an opacity, could hide a shape without this script's noticing.
 KNOWN = PAINT | set(
-    "class cx cy d font-family font-weight height points r rx stroke-linejoin transform viewBox "
+    "class cx cy d font-family font-style font-weight height points r rx stroke-linejoin transform viewBox "
     "width x x1 x2 y y1 y2".split()
 )
 
@@ -39,7 +40,7 @@ class Box(namedtuple("Box", "left top right bottom")):
         return (self.left + self.right) / 2
 
 
-Shape = namedtuple("Shape", "tag text paint box scale")
+Shape = namedtuple("Shape", "tag text paint box scale corners")
 
 
 def outline(tag, element, paint):
@@ -69,16 +70,40 @@ def shapes(element, inherited, left, top, scale):
     """Returns the shapes in an element, in the order that they're painted."""
     assert element.attrib.keys() <= KNOWN, element.attrib
     paint = inherited | {name: value for name, value in element.items() if name in PAINT}
-    if transform := element.get("transform"):
+    transform = element.get("transform")
+    turn = transform and re.fullmatch(r"rotate\((\S+) (\S+) (\S+)\)", transform)
+    if transform and not turn:
         moves = re.fullmatch(r"translate\((\S+) (\S+)\) scale\((\S+)\)", transform)
         right, down, factor = map(float, moves.groups())
         left, top, scale = left + right * scale, top + down * scale, scale * factor
 
     tag = element.tag.removeprefix(SVG)
     if tag == "g":
+        assert not turn
         return [shape for child in element for shape in shapes(child, paint, left, top, scale)]
-    points = [(left + x * scale, top + y * scale) for x, y in outline(tag, element, paint)]
-    return [Shape(tag, element.text, paint, Box.around((x, y, x, y) for x, y in points), scale)]
+
+    # Corners are complex numbers, which turn by multiplying.
+    box = Box.around((x, y, x, y) for x, y in outline(tag, element, paint))
+    corners = [complex(box[x], box[y]) for x, y in [(0, 1), (2, 1), (2, 3), (0, 3)]]
+    if turn:
+        degrees, x, y = map(float, turn.groups())
+        corners = [complex(x, y) + (at - complex(x, y)) * 1j ** (degrees / 90) for at in corners]
+    corners = [complex(left, top) + at * scale for at in corners]
+    box = Box.around((at.real, at.imag) * 2 for at in corners)
+    return [Shape(tag, element.text, paint, box, scale, corners)]
+
+
+def gaps(shape, points):
+    """Returns, for each side of a shape, how far beyond it each of the points is."""
+    sides = zip(shape.corners, shape.corners[1:] + shape.corners[:1])
+    return [[-((at - a) * abs(b - a) / (b - a)).imag for at in points] for a, b in sides]
+
+
+def are_apart(a, b):
+    if a.tag == "circle":
+        center, radius = sum(a.corners) / 4, (a.box.right - a.box.left) / 2
+        return math.hypot(*(max(gap, 0) for [gap] in gaps(b, [center]))) > radius
+    return any(min(side) > 0 for side in gaps(a, b.corners) + gaps(b, a.corners))
 
 
 def contrast(dark, light):
@@ -100,7 +125,7 @@ def check_board(board, grid, is_key):
     panel, *marks = board
     assert all(panel.box.holds(shape.box) and shape.scale == panel.scale for shape in marks)
     grounds = [shape.paint["fill"] for shape in board if shape.tag in ("rect", "polygon")]
-    for tag, _, paint, box, scale in marks:
+    for tag, _, paint, box, scale, _ in marks:
         if tag == "text":
             assert all(contrast(paint["fill"], ground) >= 7 for ground in grounds), "a pale number"
             assert 2 <= box.bottom - box.top <= 50 * scale, "a number is tiny, or fills its cell"
@@ -113,6 +138,36 @@ def check_board(board, grid, is_key):
             assert float(paint["stroke-width"]) * scale >= 0.4, "the loop is too thin"
         else:
             assert paint["fill"] == "none" and 1.1 <= contrast(paint["stroke"], grounds[0]) <= 2
+
+
+def check_map(board, is_small):
+    layers = [list(layer) for _, layer in itertools.groupby(board, lambda shape: shape.tag)]
+    assert [layer[0].tag for layer in layers] == ["rect", "path", "circle", "text", "rect", "text"]
+    [panel], [guides], dots, numbers, tags, texts = layers
+    steps, labels = texts[: len(tags)], texts[len(tags) :]
+    assert all(panel.box.holds(shape.box) for shape in board)
+    assert 1.1 <= contrast(guides.paint["stroke"], panel.paint["fill"]) <= 2
+    assert all(contrast(label.paint["fill"], panel.paint["fill"]) >= 4.5 for label in labels)
+
+    def type_size(text):
+        return float(text.paint["font-size"]) * text.scale
+
+    for tag, step in zip(tags, steps):
+        assert max(map(max, gaps(tag, step.corners))) < 0, "a step doesn't fit its tag"
+        assert contrast(step.paint["fill"], tag.paint["fill"]) >= 7, "a pale step"
+        assert contrast(tag.paint["fill"], panel.paint["fill"]) >= 1.15, "a tag is lost in gray"
+        assert step.paint["font-style"] == "italic" and "font-style" not in numbers[0].paint
+        assert 2 * type_size(step) <= type_size(numbers[0]), "a step looks like a number"
+    assert min(map(type_size, steps + labels)) >= (2 if is_small else 1.1), "tiny type"
+
+    # Each shape is compared with those that reach into the same centimeter of the page.
+    nearby = defaultdict(list)
+    for shape in dots + numbers + tags + labels:
+        left, top, right, bottom = (int(length / 10) for length in shape.box)
+        for square in itertools.product(range(left, right + 1), range(top, bottom + 1)):
+            for other in nearby[square]:
+                assert not shape.box.overlaps(other.box) or are_apart(other, shape), (other, shape)
+            nearby[square].append(shape)
 
 
 def check_caption(caption, panel):
@@ -129,7 +184,7 @@ def check_caption(caption, panel):
     assert abs(panel.middle() - box.middle()) < 0.5, "a caption isn't centered on its board"
 
 
-def check_page(path, grid, is_key):
+def check_page(path, check_one_board):
     """Returns the box of each board."""
     root = xml.parse(path).getroot()
     assert (root.get("width"), root.get("height")) == ("210mm", "279mm"), "it fits A4 and Letter"
@@ -150,7 +205,7 @@ def check_page(path, grid, is_key):
     captions = [part for kind, part in parts if kind == "caption"]
     assert 1 <= len(boards) <= 6
     for caption, board in zip(captions, boards, strict=True):
-        check_board(board, grid, is_key)
+        check_one_board(board)
         check_caption(caption, board[0].box)
         assert round(100 * board[0].scale, 6) >= (6 if len(boards) == 1 else 8), "cramped cells"
 
@@ -159,16 +214,19 @@ def check_page(path, grid, is_key):
     return panels
 
 
-def check(grid, size, count):
+def check(grid, size, count, options=""):
     folder = f"{grid}-{size}-{count}"
     print(folder)
-    options = f"-g {grid} -s {size} -n {count} --seed {2**63 - 1}".split()
+    options = f"-g {grid} -s {size} -n {count} --seed {2**63 - 1} --hints {options}".split()
     subprocess.run([os.environ["PROGRAM"], folder, *options], check=True, stdout=subprocess.DEVNULL)
 
     boards = 0
     for path in glob.glob(f"{folder}/*-puzzles.svg"):
-        panels = check_page(path, grid, is_key=False)
-        assert panels == check_page(path.replace("-puzzles.svg", "-keys.svg"), grid, is_key=True)
+        keys, hints = (path.replace("-puzzles", kind) for kind in ("-keys", "-hints"))
+        panels = check_page(path, lambda board: check_board(board, grid, is_key=False))
+        assert panels == check_page(keys, lambda board: check_board(board, grid, is_key=True))
+        is_small = max(map(int, size.split("x"))) <= 10
+        assert len(panels) == len(check_page(hints, lambda board: check_map(board, is_small)))
         boards += len(panels)
     assert boards == count
 
@@ -178,5 +236,10 @@ for grid in ("square", "honeycomb"):
     for size, count in [
         ("4", 1), ("4", 4), ("4", 13), ("4x7", 6), ("7", 4), ("7", 7), ("8", 6), ("10", 4),
         ("11", 3), ("18x10", 2), ("4x20", 4), ("4x30", 4), ("30x4", 2), ("30", 1),
+        ("12", 1), ("10x7", 6),
     ]:
         check(grid, size, count)
+
+# Only a puzzle like this has steps of four digits.
+check("honeycomb", "30x30", 1, "-l expert")
+assert ">1000<" in open(*glob.glob("honeycomb-30x30-1/*-hints.svg")).read()
