@@ -33,6 +33,8 @@ pub fn refutations(board: Board, clues: Clues, level: Level) -> List<Refutation>
 
 // A trial finishes the ring that it's at, and so may pass its length. This skips those that do.
 fn Solver.short_refutation(edit self, level: Level, answer: [Bool?]) -> Refutation? {
+  claim if result is some(found) { @is_unmarked(found.edge) }
+
   var length = 2
   while length <= level.trial_length {
     for edge, mark in answer {

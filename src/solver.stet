@@ -233,6 +233,7 @@ fn Solver.propagate(edit self) {
 fn Solver.is_refuted(edit self, edge: Size, is_fenced: Bool, trial_length: Int) -> Bool {
   proved require @is_unmarked(edge)
   claim @marks == old @marks
+  claim if result { @refutations.last() is some(last) and last.edge == edge }
   claim every answer: Fence {
     if (old self).admits(answer) {
       @admits(answer) and not (result and answer.edges.has(edge) == is_fenced)

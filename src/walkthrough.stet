@@ -58,8 +58,16 @@ fn find_steps(puzzle: Puzzle) -> List<Step> {
 }
 
 fn solves(steps: [Step], puzzle: Puzzle) -> Bool {
+  claim if result {
+    every edge in 0..puzzle.board.edges.size {
+      steps.flat_map(step => step.marks).count(mark => mark.edge == edge) == 1
+    }
+  }
+
   marks = steps.flat_map(step => step.marks)
   for edge in 0..puzzle.board.edges.size {
+    invariant every earlier in 0..edge { marks.count(mark => mark.edge == earlier) == 1 }
+
     if marks.count(mark => mark.edge == edge) != 1 { return false }
   }
 
