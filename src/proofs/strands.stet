@@ -180,7 +180,6 @@ pub proof fn joining(
       if end_one_strand(board, longer, a, b) { joined[a] == b }
     }
   } by {
-    after_line(board, lines, edge, b)
     tracked_at(board, lines, far_ends, count, a, b)
   }
 }
