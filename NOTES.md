@@ -51,6 +51,8 @@ None.
   its corner needs medium, so that's a `chain`, even of one number.
 - A `chain` names no number that it can do without. A `loop` names a number only if no other line
   would be left out of the loop.
-- A `what if` shows only the edges that its contradiction needs, out of a trial that the grade allows.
+- A `what if` shows only the edges that its contradiction needs, out of a trial that the grade
+  allows. Short ones come first. As a trial may pass its length by a few edges, so may a `what if`.
 - The map's step numbers look unlike the puzzle's, even in gray, and overlap nothing. Up to 10x10,
   their font size is at least 2 mm.
+- A map has faint guides on squares too. A honeycomb's column labels are over its long rows' cells.

@@ -10,6 +10,7 @@ Build it with `stet build -o tmp/oneloop`, and then:
     tmp/oneloop tmp/pages                                  # one 7x7 puzzle of each level
     tmp/oneloop tmp/pages --level medium --count 12        # a dozen at your own level
     tmp/oneloop tmp/pages --grid honeycomb --size 10x12 --level hard --seed 7
+    tmp/oneloop tmp/pages --hints                          # with help for when you're stuck
 
 It lists the files that it saved in the folder, and each puzzle's grade. Each run makes a new batch,
 unless you repeat the `--seed` that's on its pages. A side may be 4 to 30 cells long. A 7x7 puzzle
@@ -29,13 +30,36 @@ Those counts take in every edge that follows from the supposed one, nearest firs
 contradiction needs it. Equally near edges are taken in the solver's own order, so the mirror image
 of a hard or an expert puzzle may grade differently.
 
+## Hints
+With `--hints`, each page gets two more files, which adds about 2 seconds to the slowest puzzle.
+
+`-hints.svg` is a map, on which every edge bears the number of the step that decides it, and nothing
+tells a line from a cross. Find the lowest-numbered edge that you haven't decided, and look there.
+
+If you're still stuck, read that step in `-steps.txt`, which begins with a guide to its words. A
+step gives its kind, the numbers that it relies on and what it decides. Here r1c4 is row 1, cell 4:
+
+    1. corners r1c4: cross r1c4 top, cross r1c4 right
+
+Each step is of the first kind in this table that decides anything.
+
+| Kind | From | What it uses |
+|-|-|-|
+| `dots` | easy | All that "two lines or none" now decides, in the order that it follows. |
+| `count` | easy | One number and its own sides. |
+| `loop` | easy | A line mustn't close early, or the loop is finished. |
+| `corners` | easy | One number, read with its corners, which decides some of its own sides. |
+| `chain` | medium | Corners carried on from one or more numbers, none of which it can do without. |
+| `what if` | hard | One supposed edge. Indented steps lead to a contradiction, by just the edges that it needs. |
+
 ## How sure it is
 **Proved,** at every size and level:
 - There's only one answer. Any loop that fits a puzzle's numbers has exactly the edges of its key.
 - The solver is sound. If a loop fits the numbers, the solver never calls them impossible, and never
   finishes with anything but that loop. This covers its trials, and taking them back.
 - Every number equals the count of its cell's sides that are on the loop.
-- The code that draws a key's loop never runs for a page of puzzles.
+- The code that draws a key's loop never runs for a page of puzzles or of hints.
+- The step number that's worked out for each edge of a map is that of a step which decides the edge.
 
 **Checked on every puzzle as it's made,** with a proof that no puzzle skips the check:
 - The answer is one closed loop that meets no dot twice, so each dot has two lines or none.
@@ -45,8 +69,10 @@ of a hard or an expert puzzle may grade differently.
 - The solver at a lower level doesn't finish, and the grade is the one that you asked for.
 - Its numbers differ from the others' on its page, and from those remembered from earlier pages.
   Carrying that memory from page to page is only tested.
+- With `--hints`, its steps decide every edge exactly once, as in the key. No numbered step is of a
+  kind beyond its grade, and no `what if` has another inside it.
 
-**The proofs stop** at the puzzle in memory, where a board is lists of dots, edges and cells. They
+**The proofs stop** at the puzzle and its steps in memory, where a board is lists of dots, edges and cells. They
 don't say that those make a grid, how much a level deduces, or that the program finishes.
 
 **Only tested:**
@@ -58,9 +84,18 @@ don't say that those make a grid, how much a level deduces, or that the program 
 - That the pages show each puzzle and its key faithfully, with the columns and rows that you asked
   for, that a puzzle's page doesn't show its answer, and that the printed list matches the pages.
   Answers are counted afresh from pages of 6x6, 7x7, 8x11, 4x30 and 30x4.
+- That each step follows by its kind from the earlier steps and just the numbers that it names, that
+  no simpler kind decides anything, and that no `chain` has a spare number and no `what if` a spare
+  edge. A separate, slow model reads the saved steps of about 170 puzzles for this. On a 30x30 it
+  doesn't look for simpler kinds, or for what's spare.
+- That a `what if` is no more than 6 edges beyond its grade's 8 or 32, and that steps are always
+  found. If they failed their check, the command would stop before it saved that page.
+- That the drawn map matches the saved steps, that nothing else sets one edge apart from another,
+  and that the guide's examples follow.
 - That the pages can be read on paper: margins, overlaps, the size of cells, the pips of a grade,
-  and shading that shows and lies under the numbers. The widths of text are estimated.
+  and shading that shows and lies under the numbers, and the size and look of a map's steps. The
+  widths of text are estimated.
 - That Chromium prints a page at full size, on one sheet of A4 or Letter. This is skipped where
   Chromium isn't installed.
-- The options, that a full disk leaves no puzzle without its key, and that the listed pages survive
-  a power cut.
+- The options, that a full disk leaves no puzzle without its key or its hints, that `--hints`
+  changes no other output, and that the listed pages survive a power cut.
