@@ -73,8 +73,9 @@ fn Chain.link(edit self, added: Size) {
 fn Chain.carry(edit self, cell: Size, corner: Size) -> Bool {
   edit ways = @dot_ways[@sheet.board.cells[cell].corners[corner]]
   before = copy ways
-  for (at_cell, at_dot) in @sheet.corner_ways(cell, corner) {
-    if @cell_ways[cell].intersection(at_cell).is_empty() { ways = ways.without(at_dot) }
+  (at_cell, at_dot) = @sheet.corner_ways(cell, corner)
+  for pair in 0..4 {
+    if @cell_ways[cell].intersection(at_cell[pair]).is_empty() { ways = ways.without(at_dot[pair]) }
   }
 
   ways != before

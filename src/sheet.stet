@@ -2,7 +2,6 @@
 // solver's, but here they're used one at a time, so that each step has a reason that can be told.
 part chain, what_if
 
-import arrays
 import ./board { Board, Point }
 import ./solver { Clues, Level, Refutation }
 import ./ways { Ways }
@@ -170,27 +169,22 @@ fn Sheet.number_step(self, kind: StepKind, cell: Size, ways: Ways) -> Step? {
 // Returns those of a number's ways that each of its corners allows.
 fn Sheet.read_with_corners(self, cell: Size, take ways: Ways, dot_ways: [Ways]) -> Ways {
   for corner, dot in @board.cells[cell].corners {
-    for (at_cell, at_dot) in @corner_ways(cell, corner) {
-      if dot_ways[dot].intersection(at_dot).is_empty() { ways = ways.without(at_cell) }
+    (at_cell, at_dot) = @corner_ways(cell, corner)
+    for pair in 0..4 {
+      if dot_ways[dot].intersection(at_dot[pair]).is_empty() { ways = ways.without(at_cell[pair]) }
     }
   }
 
   ways
 }
 
-// The two sides at a corner can be marked in four ways. For each, this returns the cell's ways that
-// do so, and the dot's.
-fn Sheet.corner_ways(self, cell: Size, corner: Size) -> [(Ways, Ways); 4] {
+// The two sides at a corner can be marked in four ways. This returns the cell's ways that do each,
+// and then the dot's.
+fn Sheet.corner_ways(self, cell: Size, corner: Size) -> ([Ways; 4], [Ways; 4]) {
   sides = @board.cells[cell].sides
   edges = @board.dots[@board.cells[cell].corners[corner]].edges
-  arrays.map([(false, false), (false, true), (true, false), (true, true)], are_lines => {
-    first = Mark { edge: sides[(corner + sides.size - 1) % sides.size], is_line: are_lines.0 }
-    second = Mark { edge: sides[corner], is_line: are_lines.1 }
-    (
-      ways_with(sides, first).intersection(ways_with(sides, second)),
-      ways_with(edges, first).intersection(ways_with(edges, second)),
-    )
-  })
+  pair = (sides[(corner + sides.size - 1) % sides.size], sides[corner])
+  (Ways.by_pair(sides, pair), Ways.by_pair(edges, pair))
 }
 
 // This relies on `dots` to have found any branch.

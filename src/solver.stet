@@ -156,29 +156,9 @@ fn Solver.link(edit self, from: Size, to: Size, shared: (Size, Size)) {
     if (old self).allows(answer) { @allows(answer) }
   }
 
-  here = @rings[from].ways_by_pair(shared)
-  there = @rings[to].ways_by_pair(shared)
+  here = Ways.by_pair(@rings[from].edges, shared)
+  there = Ways.by_pair(@rings[to].edges, shared)
   @rings[from].links.push(Link { ring: to, here, there })
-}
-
-fn Ring.ways_by_pair(self, pair: (Size, Size)) -> [Ways; 4] {
-  claim every answer: Fence {
-    every i in 0..4 {
-      result[i].has(way_of(@edges, answer.edges))
-        == (i == 2 * Int(answer.edges.has(pair.0)) + Int(answer.edges.has(pair.1)))
-    }
-  }
-
-  first = @edges.find(pair.0) else panic("a cell's corner lies on two of its sides")
-  second = @edges.find(pair.1) else panic("a cell's corner lies on two of its sides")
-  (first_on, first_off) = (Ways.with_slot(first, true), Ways.with_slot(first, false))
-  (second_on, second_off) = (Ways.with_slot(second, true), Ways.with_slot(second, false))
-  [
-    first_off.intersection(second_off),
-    first_off.intersection(second_on),
-    first_on.intersection(second_off),
-    first_on.intersection(second_on),
-  ]
 }
 
 fn Solver.is_open(self, edge: Size) -> Bool { @marks[edge] is none }

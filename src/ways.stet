@@ -1,5 +1,6 @@
 // The ways in which the few edges around one cell or one dot could still be fenced. Each of those
 // edges has a slot, and a way has a bit set for each slot that's fenced.
+import ./fence { Fence }
 
 pub type Slot = Int where 0 <= it < 6  // A hexagon has the most edges.
 pub type SlotCount = Int where 0 <= it <= 6
@@ -82,6 +83,27 @@ table ways_that_fence(slot: Slot) -> u64 {
   3    => 0xFF00_FF00_FF00_FF00
   4    => 0xFFFF_0000_FFFF_0000
   else => 0xFFFF_FFFF_0000_0000
+}
+
+// Sorts the ways of these edges by how they fence two of them.
+pub fn Ways.by_pair(edges: [Size], pair: (Size, Size)) -> [Ways; 4] {
+  claim every answer: Fence {
+    every i in 0..4 {
+      result[i].has(way_of(edges, answer.edges))
+        == (i == 2 * Int(answer.edges.has(pair.0)) + Int(answer.edges.has(pair.1)))
+    }
+  }
+
+  first = edges.find(pair.0) else panic("a cell's corner lies on two of its sides")
+  second = edges.find(pair.1) else panic("a cell's corner lies on two of its sides")
+  (first_on, first_off) = (Ways.with_slot(first, true), Ways.with_slot(first, false))
+  (second_on, second_off) = (Ways.with_slot(second, true), Ways.with_slot(second, false))
+  [
+    first_off.intersection(second_off),
+    first_off.intersection(second_on),
+    first_on.intersection(second_off),
+    first_on.intersection(second_on),
+  ]
 }
 
 pub fn Ways.union(self, other: Ways) -> Ways {
