@@ -15,6 +15,7 @@ None.
    numbers that it names.
 9. The steps finish every puzzle, deciding each edge once, with nothing beyond its grade.
 10. The map matches the steps, and never shows the answer.
+11. Every puzzle shows at least the share of numbers that I asked for.
 
 ## Other rules
 - A grade is the lowest of four levels whose deductions decide every edge.
@@ -30,19 +31,28 @@ None.
   at least 6 mm.
 - Each number is tried for removal once, in a random order, at every level. So an easy puzzle has
   simpler steps than a hard one, but not many more numbers.
+- `--numbers` takes a whole percent from 1 to 100, and rounds its share of the cells up. A puzzle
+  that shows that many is the one that I'd get without it. Any other shows exactly that many.
+- Extra numbers are spread over the board, and any that would change the grade is passed over.
+- If a puzzle can't take enough numbers at its grade, or then repeats an earlier one, another takes
+  its place, with a loop of its own. Above 75%, that one's empty cells lie in one part of the board.
+- The search for it stops after 100,000 tries divided by the board's cells, and so does the batch.
+  So a share may be refused although some rare puzzle has it.
 - Every second row of a honeycomb is one cell shorter, and its edges are drawn as faint guides.
 - A page holds up to six puzzles, as long as their cells stay at least 8 mm wide. Its page of keys
   and its map have the same layout.
-- A puzzle depends only on the grid, size, level, seed and its own number, so a longer batch begins
-  with a shorter one.
+- A puzzle depends only on the grid, size, level, share of numbers, seed and its own number, so a
+  longer batch begins with a shorter one.
 - A file's name has every option that changes its contents, so batches can share a folder. Repeating
-  a batch replaces its own files with the same contents.
+  a batch replaces its own files with the same contents. `--numbers` is in the name whenever it's
+  given, after the level.
 - A page's keys, and any map and steps, are saved before its puzzles. A run that's stopped leaves
   only whole files, and perhaps one hidden file that ends in `.saving~`, which repeating the batch
   removes.
 - A batch stops once 100 tries in a row only repeat its earlier puzzles. Its finished pages stay.
-- The exit code is 2 for a wrong option, 1 if a page can't be saved or the puzzles run out, and 101
-  if the list can't be printed. A closed pipe, as with `| head`, ends the batch early with 141.
+- The exit code is 2 for a wrong option, 1 if a page can't be saved, the puzzles run out or none is
+  found with enough numbers, and 101 if the list can't be printed. A closed pipe, as with `| head`,
+  ends the batch early with 141.
 - `--hints` lists a page's `-hints.svg` and then its `-steps.txt` after its keys, changes no other
   output, and adds at most a few seconds to a 30x30 puzzle.
 - Each step is of the simplest kind that decides anything: `dots`, `count`, `loop`, `corners`,
