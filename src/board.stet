@@ -4,6 +4,8 @@
 // A place on the board, in hundredths of a cell's width from the top left.
 pub data Point { x: Int, y: Int }
 
+pub fn Point.squared_distance(self, to: Point) -> Int { (@x - to.x).pow(2) + (@y - to.y).pow(2) }
+
 pub const cell_width = 100
 
 // A hexagon's measures are rounded so that its neighbors' corners land exactly on its own.

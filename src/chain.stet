@@ -28,10 +28,7 @@ fn Sheet.chain_step(self, take candidates: List<Size>) -> Step? {
 }
 
 fn Sheet.sort_nearest_first(self, edit cells: [Size], to: Point) {
-  cells.sort_by_int(cell => {
-    center = @board.cells[cell].center
-    (center.x - to.x).pow(2) + (center.y - to.y).pow(2)
-  })
+  cells.sort_by_int(cell => @board.cells[cell].center.squared_distance(to))
 }
 
 fn Chain.new(sheet: read Sheet) -> Chain {

@@ -68,7 +68,7 @@ fn save_batch(batch: Batch, has_hints: Bool, folder: Path) {
 
 fn print_grades(page: Page) {
   for index, puzzle in page.puzzles {
-    shown = puzzle.clues.count(clue => clue is not none).with_noun("number", "numbers")
+    shown = puzzle.number_count().with_noun("number", "numbers")
     Console.print(
       "  No. {page.first_number + index}: {puzzle.grade.name}, {shown} in {puzzle.clues.size} cells"
     )

@@ -1,10 +1,11 @@
 // Makes a puzzle: grows a fence, numbers every cell, and removes the numbers that the solver can do
-// without.
+// without. Some can then be put back, for a fuller board.
 import random { Rng }
 import ./board { Board }
 import ./fence { Fence, numbers_are_true }
 import ./pasture { Pasture }
 import ./proofs/loops
+import ./scatter
 import ./solver { Clues, Level }
 
 pub type Puzzle {
@@ -32,6 +33,8 @@ pub type Puzzle {
     }
   }
 
+pub fn Puzzle.number_count(self) -> Int { @clues.count(clue => clue is not none) }
+
 // Whether the solver decides every edge, and so finds just this fence.
 fn recovers(board: Board, fence: Fence, clues: Clues, level: Level) -> Bool {
   :solved(is_fenced) = solver.solve(board, clues, level) else return false
@@ -57,6 +60,35 @@ pub fn Puzzle.make(board: Board, level: Level, edit rng: Rng) -> Puzzle {
       return Puzzle { board, fence, clues, grade: level }
     }
   }
+}
+
+// Puts numbers back, all over the board, until there are `count`. Returns none if too many of them
+// would change the grade.
+pub fn Puzzle.filled_to(self, count: Int, edit rng: Rng) -> Puzzle? {
+  require count > @number_count()
+  claim if result is some(filled) {
+    filled.number_count() == count and filled.grade == @grade and filled.board == @board
+  }
+
+  numbers = all_clues(@board, @fence)
+  empty_cells = List.filled_by(@clues.size, cell => cell).filter(cell => @clues[cell] is none)
+  var clues = copy @clues, passed_over = 0
+  for cell in scatter.far_apart(@board, empty_cells, edit rng) {
+    var more = clues
+    more[cell] = numbers[cell]
+
+    // A number can also make a trial too long, and so leave the puzzle's own level stuck.
+    if is_easier_than(@board, more, @grade) or not recovers(@board, @fence, more, @grade) {
+      passed_over += 1
+      if passed_over > clues.size - count { break }
+    } else if more.count(clue => clue is not none) == count {
+      return Puzzle { ..self, clues: more }
+    } else {
+      clues = more
+    }
+  }
+
+  none
 }
 
 fn all_clues(board: Board, fence: Fence) -> Clues {

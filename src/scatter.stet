@@ -1,0 +1,23 @@
+// Chooses cells by where they lie on a board.
+import random { Rng }
+import ./board { Board }
+
+// `gap` is the squared distance to the nearest cell that has been chosen.
+data Candidate { cell: Int, gap: Int }
+
+// Orders these cells so that each is as far as it can be from those before it, with ties broken at
+// random. So however many are taken from the front, they aren't bunched.
+pub fn far_apart(board: Board, cells: [Int], edit rng: Rng) -> List<Int> {
+  var left = cells.map(cell => Candidate { cell, gap: Int.max_value() }), order = List<Int>()
+  rng.shuffle(edit left)
+  while left.find_max_by(candidate => candidate.gap) is some(farthest) {
+    chosen = left.swap_remove(farthest).cell
+    order.push(chosen)
+    for edit other in left {
+      gap = board.cells[other.cell].center.squared_distance(board.cells[chosen].center)
+      other.gap = min(other.gap, gap)
+    }
+  }
+
+  order
+}
