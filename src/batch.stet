@@ -13,6 +13,7 @@ pub type Side = Int where 4 <= it <= 30
 
 pub type Count = Int where it >= 1, "must be at least 1"
 pub type Seed = Int where it >= 0, "can't be negative"
+pub type Percent = Int where 1 <= it <= 100
 
 pub data BoardSize { columns: Side, rows: Side }
 
@@ -31,8 +32,16 @@ pub BoardSize is FromText {
 
 fn parse_side(digits: Str) -> Side? { Side.of(try digits.parse_digits(10)) }
 
-// With no level, the puzzles take the levels in turn.
-pub data Batch { grid: Grid, size: BoardSize, level: Level?, count: Count, seed: Seed }
+// With no level, the puzzles take the levels in turn. `share` is the least share of each puzzle's
+// cells that must show a number.
+pub data Batch {
+  grid: Grid,
+  size: BoardSize,
+  level: Level?,
+  share: Percent? = none,
+  count: Count,
+  seed: Seed,
+}
 
 // A small board has only so many puzzles. After this many repeats in a row, few are left.
 const most_repeats = 100
@@ -45,10 +54,22 @@ pub RanOut is Shown {
   }
 }
 
+pub data TooFull { number: Int, grade: Level, count: Int }
+
+pub TooFull is Shown {
+  fn text(self) -> LogLine {
+    "found no puzzle for No. {@number} that's still {@grade.name} with {@count} numbers; try a lower --numbers or an easier --level"
+  }
+}
+
 // Makes the pages in order, and hands each one over as soon as it's ready.
 pub fn Batch.each_page<E>(self, handle: fn(Page) fails E) {
-  var used = Set<Clues>()
-  for number in 1..=@page_count() { handle(@page(number, edit used)) }
+  // The sparse puzzles have a memory of their own, so that they're the same with any share or none.
+  var used = Set<Clues>(), filled = Set<Clues>()
+  for number in 1..=@page_count() {
+    page = @page(number, edit used)
+    handle(if @share is some(share) { @filled_page(page, share, edit filled) } else { page })
+  }
 }
 
 fn Batch.page_count(self) -> Int { @count.ceil_div(@layout().capacity()) }
@@ -57,7 +78,7 @@ spec fn Batch.asks_for(self, number: Int, grade: Level) -> Bool {
   if @level is some(level) { grade == level } else { Int(grade) == (number - 1) % 4 }
 }
 
-// Makes the puzzles of one page. Pages and puzzles are both numbered from 1.
+// Makes the sparse puzzles of one page. Pages and puzzles are both numbered from 1.
 fn Batch.page(self, number: Int, edit used: Set<Clues>) -> Page {
   require 1 <= number <= @page_count()
 
@@ -101,11 +122,36 @@ fn Batch.page(self, number: Int, edit used: Set<Clues>) -> Page {
   Page { number, first_number: earlier + 1, layout, puzzles, seed: @seed }
 }
 
+fn Batch.filled_page(self, sparse: Page, share: Percent, edit used: Set<Clues>) -> Page {
+  var puzzles = List<Puzzle>()
+  for index, draft in sparse.puzzles {
+    count = (share * draft.board.cells.size).ceil_div(100)
+    puzzle = @filled_puzzle(sparse.first_number + index, draft, count, used)
+    used.add(puzzle.clues)
+    puzzles.push(puzzle)
+  }
+
+  Page { ..sparse, puzzles }
+}
+
+fn Batch.filled_puzzle(self, number: Int, sparse: Puzzle, count: Int, used: Set<Clues>) -> Puzzle {
+  // The sparse puzzles' streams count up from 0, so these count down.
+  var rng = random.stream(@seed, -1 - stream_index(number, sparse.grade))
+  if sparse.number_count() >= count {
+    if not used.has(sparse.clues) { return sparse }
+  } else if sparse.filled_to(count, edit rng) is some(filled) and not used.has(filled.clues) {
+    return filled
+  }
+
+  fail TooFull { number, grade: sparse.grade, count }
+}
+
 // The name has all that decides a page's contents. So batches can share a folder, and one never
 // replaces another's puzzles or keys.
 pub fn Batch.file_name(self, page: Int, ending: Str) -> Text {
   level = @level?.name else "mixed"
-  "{@grid.name}-{@size}-{level}-count{@count}-seed{@seed}-page{page.zero_pad(3)}-{ending}"
+  share = if @share is some(percent) { "-numbers{percent}" } else { "" }
+  "{@grid.name}-{@size}-{level}{share}-count{@count}-seed{@seed}-page{page.zero_pad(3)}-{ending}"
 }
 
 // Each number has its own stream of puzzles, and takes the first that hasn't been used.
@@ -115,9 +161,7 @@ fn Batch.puzzle(self, number: Int, used: Set<Clues>) -> Puzzle? {
   }
 
   level = @level else Level.all[(number - 1) % Level.all.size]
-
-  // The level is mixed in, or an easy puzzle's key would give away a hard one with the same seed.
-  var rng = random.stream(@seed, (number - 1) * Level.all.size + Int(level))
+  var rng = random.stream(@seed, stream_index(number, level))
   for _ in 0..most_repeats {
     puzzle = Puzzle.make(@board(), level, edit rng)
     if not used.has(puzzle.clues) { return puzzle }
@@ -125,6 +169,9 @@ fn Batch.puzzle(self, number: Int, used: Set<Clues>) -> Puzzle? {
 
   none
 }
+
+// The level is mixed in, or an easy puzzle's key would give away a hard one with the same seed.
+fn stream_index(number: Int, level: Level) -> Int { (number - 1) * Level.all.size + Int(level) }
 
 fn Batch.board(self) -> Board { Board(@grid, @size.columns, @size.rows) }
 

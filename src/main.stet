@@ -1,7 +1,7 @@
 import cli
 import io
 import parallel
-import ./batch { Batch, BoardSize, Count, Seed }
+import ./batch { Batch, BoardSize, Count, Percent, Seed }
 import ./board { Grid }
 import ./pages { Page }
 import ./solver { Level }
@@ -14,6 +14,7 @@ data Options {
   grid: Grid = :square,                                 // the shape of the cells
   size: BoardSize = BoardSize { columns: 7, rows: 7 },  // cells across and down, from 4 to 30
   level: Level?,                                        // how hard; without it, each level in turn
+  numbers: Percent?,                                    // number at least this share of the cells
   count: Count = 4,                                     // how many puzzles to make
   seed: Seed?,                                          // repeats a batch; without it, a new one
   hints: Bool,                                          // also save steps, and a map of them
@@ -24,6 +25,7 @@ Options is cli.Cli {
   grid as "-g --grid",
   size as "-s --size COLUMNSxROWS",
   level as "-l --level",
+  numbers as "--numbers PERCENT",
   count as "-n --count"
 }
 
@@ -81,6 +83,7 @@ fn main() -> u8 {
     grid: options.grid,
     size: options.size,
     level: options.level,
+    share: options.numbers,
     count: options.count,
     seed: options.seed else Random.below(random_seeds),
   }

@@ -89,6 +89,14 @@ test "the pages that it listed survive a power cut" with scenarios {
   })
 }
 
+const numbers_tag = "<g font-size='50'"
+
+// Returns the lines of a saved page that begin with this tag.
+fn drawn_lines(path: Str, tag: Str) -> List<Text> {
+  svg = read_file(path) else panic("a listed page is missing")
+  svg.lines().filter(line => line.starts_with(tag)).map(line => "{line}")
+}
+
 // Runs the command, and returns the line of SVG that draws each puzzle's numbers.
 fn saved_numbers(options: Str) -> List<Text> {
   result = run_command("a {options}")
@@ -96,11 +104,7 @@ fn saved_numbers(options: Str) -> List<Text> {
 
   var numbers = List<Text>()
   for name in result.stdout.lines() {
-    if not name.ends_with("-puzzles.svg") { continue }
-    svg = read_file("a/{name}") else panic("a listed page is missing")
-    for line in svg.lines() {
-      if line.starts_with("<g font-size='50'") { numbers.push(line) }
-    }
+    if name.ends_with("-puzzles.svg") { numbers.append(drawn_lines("a/{name}", numbers_tag)) }
   }
 
   numbers
@@ -221,5 +225,105 @@ test "a disk that fills up leaves no puzzle without its hints" with scenarios {
 
     expect saved.reversed().is_sorted()
     expect result.exit_code == if saved[3] { 0 } else { 1 }
+  })
+}
+
+test "--numbers names the files, and lists the counts that they show" with scenarios {
+  (options, name, cells, counts) = each(
+    (
+      "--level easy --count 1 --seed 1 --numbers 60",
+      "square-7x7-easy-numbers60-count1-seed1",
+      49,
+      [30],
+    ),
+    (
+      "--level easy --seed 1 --numbers 45",
+      "square-7x7-easy-numbers45-count4-seed1",
+      49,
+      [23, 23, 23, 26],
+    ),
+    (
+      "--grid honeycomb --level easy --seed 2 --numbers 50",
+      "honeycomb-7x7-easy-numbers50-count4-seed2",
+      46,
+      [23, 23, 23, 23],
+    ),
+    (
+      "--size 6x4 --level easy --count 1 --seed 4 --numbers 100",
+      "square-6x4-easy-numbers100-count1-seed4",
+      24,
+      [24],
+    ),
+    ("--seed 1 --numbers 36", "square-7x7-mixed-numbers36-count4-seed1", 49, [22, 21, 20, 18]),
+    ("--seed 1 --numbers 1", "square-7x7-mixed-numbers1-count4-seed1", 49, [22, 21, 20, 18]),
+    (
+      "--size 10 --level easy --count 2 --seed 5 --numbers 55 --hints",
+      "square-10x10-easy-numbers55-count2-seed5",
+      100,
+      [55, 55],
+    ),
+  )
+  endings = ["puzzles.svg", "keys.svg", "hints.svg", "steps.txt"]
+  files = endings[..if options.contains("--hints") { 4 } else { 2 }].map(
+    ending => "{name}-page001-{ending}"
+  )
+  var stdout = files.join("\n") + "\n"
+  for i, count in counts {
+    grade = if name.contains("mixed") { Level.all[i] } else { Level.easy }
+    stdout.add("  No. {i + 1}: {grade.name}, {count} numbers in {cells} cells\n")
+  }
+
+  with_tool(() => {
+    for folder in ["a", "b"] {
+      expect run_command("{folder} {options}") == CommandResult { exit_code: 0, stdout }
+    }
+
+    drawn = drawn_lines("a/{files[0]}", numbers_tag)
+    expect drawn.map(line => line.count("<text ")) == counts
+    for file in files {
+      expect read_file("a/{file}") is not none and read_file("a/{file}") == read_file("b/{file}")
+      if file.ends_with(".svg") { expect drawn_lines("a/{file}", numbers_tag) == drawn }
+    }
+  })
+}
+
+test "a puzzle that shows enough has the same numbers and loop as without --numbers"
+    with scenarios {
+  (options, share, index) = each(
+    ("--level easy --seed 1", 45, 3),
+    ("--grid honeycomb --level easy --seed 2", 50, 0),
+    ("--seed 1", 36, each(0..4)),
+  )
+  with_tool(() => {
+    plain = run_command("a {options}").stdout.lines()[1]
+    fuller = run_command("a {options} --numbers {share}").stdout.lines()[1]
+    for tag in [numbers_tag, "<polygon"] {
+      expect drawn_lines("a/{plain}", tag)[index] == drawn_lines("a/{fuller}", tag)[index]
+    }
+  })
+}
+
+test "a share that isn't a whole number from 1 to 100 saves nothing" with scenarios {
+  with_tool(() => {
+    result =
+      run_command("taken/a --seed 1 --numbers={each("0", "101", "62.5", "60%", "-5", "1e2", "")}")
+
+    // Trying to save in that folder would exit with 1.
+    expect result.exit_code == 2 and result.stdout == ""
+    expect result.stderr.starts_with("oneloop: --numbers")
+  })
+}
+
+test "the help has --numbers" with scenarios {
+  with_tool(() => {
+    expect run_command("--help").stdout.contains("--numbers PERCENT")
+  })
+}
+
+test "a share that's too much for the level says so, and exits with 1" with scenarios {
+  with_tool(() => {
+    stderr = "oneloop: found no puzzle for No. 1 that's still expert with 16 numbers; try a lower --numbers or an easier --level\n"
+    expect run_command("a -s 4 -l expert --seed 1 --numbers 100")
+      == CommandResult { exit_code: 1, stderr }
   })
 }
