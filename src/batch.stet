@@ -54,11 +54,20 @@ pub RanOut is Shown {
   }
 }
 
-pub data TooFull { number: Int, grade: Level, count: Int }
+// More numbers make a puzzle easier, so a level may have no puzzle with the share that's asked for.
+// The search gives up once its tries have covered this many cells, which takes some seconds.
+const most_cells_tried = 100_000
+
+// `has_repeats` says that puzzles were found, but the batch already had them.
+pub data TooFull { number: Int, grade: Level, count: Int, has_repeats: Bool }
 
 pub TooFull is Shown {
   fn text(self) -> LogLine {
-    "found no puzzle for No. {@number} that's still {@grade.name} with {@count} numbers; try a lower --numbers or an easier --level"
+    if @has_repeats {
+      "ran out of new puzzles with {@count} numbers at No. {@number}; try a lower --numbers or a larger --size"
+    } else {
+      "found no puzzle for No. {@number} that's still {@grade.name} with {@count} numbers; try a lower --numbers or an easier --level"
+    }
   }
 }
 
@@ -134,6 +143,8 @@ fn Batch.filled_page(self, sparse: Page, share: Percent, edit used: Set<Clues>) 
   Page { ..sparse, puzzles }
 }
 
+// Keeps the sparse puzzle if it shows enough, or else adds to it. Where that would change its grade
+// or repeat a puzzle, another takes its place.
 fn Batch.filled_puzzle(self, number: Int, sparse: Puzzle, count: Int, used: Set<Clues>) -> Puzzle {
   // The sparse puzzles' streams count up from 0, so these count down.
   var rng = random.stream(@seed, -1 - stream_index(number, sparse.grade))
@@ -143,7 +154,14 @@ fn Batch.filled_puzzle(self, number: Int, sparse: Puzzle, count: Int, used: Set<
     return filled
   }
 
-  fail TooFull { number, grade: sparse.grade, count }
+  var has_repeats = false
+  for _ in 0..most_cells_tried / sparse.board.cells.size {
+    puzzle = Puzzle.attempt_with(count, sparse.board, sparse.grade, edit rng) else continue
+    if not used.has(puzzle.clues) { return puzzle }
+    has_repeats = true
+  }
+
+  fail TooFull { number, grade: sparse.grade, count, has_repeats }
 }
 
 // The name has all that decides a page's contents. So batches can share a folder, and one never

@@ -62,6 +62,38 @@ test "a batch gives up after 100 repeats in a row, and no sooner" {
   expect batch.page(1, edit used) fails RanOut { number: 3 }
 }
 
+test "with a share, each puzzle is new, keeps its grade, and is untouched or has the exact count" {
+  set_time_limit(120s)
+  (batch, share, count) = each(
+    (small_batch(14), 44, 14),
+    (small_batch(14), 70, 21),
+    (small_batch(7, :hard), 80, 24),
+    (small_batch(7, :medium), 100, 30),
+    (smallest_batch(150, :expert), 36, 6),
+    (smallest_batch(150, :easy), 100, 14),
+  )
+  puzzles = all_puzzles(Batch { ..batch, share })
+  expect Set.of(puzzles.map(puzzle => puzzle.clues)).size == batch.count
+  for index, sparse in all_puzzles(batch) {
+    puzzle = puzzles[index]
+    expect puzzle.grade == sparse.grade
+    if sparse.clues.count(clue => clue is not none) >= count {
+      expect puzzle == sparse
+    } else {
+      expect puzzle.clues.count(clue => clue is not none) == count
+    }
+  }
+
+  expect all_puzzles(Batch { ..batch, share, count: 5 }) == puzzles[..5]
+}
+
+test "even a puzzle that shows enough is replaced if an earlier one was filled to the same numbers" {
+  batch = smallest_batch(1, :hard)
+  sparse = all_puzzles(batch)[0]
+  other = batch.filled_puzzle(1, sparse, sparse.number_count(), Set.of([sparse.clues]))
+  expect other.clues != sparse.clues and other.number_count() == sparse.number_count()
+}
+
 test "a size is one side or two, each from 4 to 30" {
   expect BoardSize.read("7") == BoardSize { columns: 7, rows: 7 }
   expect BoardSize.read("30x4") == BoardSize { columns: 30, rows: 4 }

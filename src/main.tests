@@ -321,9 +321,24 @@ test "the help has --numbers" with scenarios {
 }
 
 test "a share that's too much for the level says so, and exits with 1" with scenarios {
+  set_time_limit(120s)
   with_tool(() => {
     stderr = "oneloop: found no puzzle for No. 1 that's still expert with 16 numbers; try a lower --numbers or an easier --level\n"
     expect run_command("a -s 4 -l expert --seed 1 --numbers 100")
       == CommandResult { exit_code: 1, stderr }
+  })
+}
+
+test "a batch that runs out of full puzzles says so, and keeps its finished pages" with scenarios {
+  set_time_limit(120s)
+  with_tool(() => {
+    result = run_command("a -g honeycomb -s 4 -l medium -n 30 --seed 1 --numbers 100")
+    expect result.exit_code == 1
+    expect result.stderr
+      == "oneloop: ran out of new puzzles with 14 numbers at No. 19; try a lower --numbers or a larger --size\n"
+
+    pages = result.stdout.lines().filter(line => line.ends_with(".svg"))
+    expect pages.size == 6
+    expect Set.of(pages.flat_map(name => drawn_lines("a/{name}", numbers_tag))).size == 18
   })
 }

@@ -8,6 +8,9 @@ import ./proofs/loops
 import ./scatter
 import ./solver { Clues, Level }
 
+// Thinning a patch empties about half of it, which leaves `filled_to` some choice.
+const patch_per_empty_cell = 4
+
 pub type Puzzle {
   pub readonly board: Board,
   pub readonly fence: Fence,
@@ -52,14 +55,39 @@ fn is_easier_than(board: Board, clues: Clues, level: Level) -> Bool {
 pub fn Puzzle.make(board: Board, level: Level, edit rng: Rng) -> Puzzle {
   claim result.grade == level and result.board == board
 
+  all_cells = List.filled_by(board.cells.size, cell => cell)
   loop {
-    fence = grow_solvable_fence(board, level, edit rng) else continue
-    clues = remove_clues(board, fence, level, edit rng)
-    if not is_easier_than(board, clues, level) {
-      proof loops.dots_have_two_lines_or_none(board, fence)
-      return Puzzle { board, fence, clues, grade: level }
-    }
+    if Puzzle.attempt(board, level, all_cells, edit rng) is some(puzzle) { return puzzle }
   }
+}
+
+// Tries one new fence, for a puzzle with exactly `count` numbers.
+pub fn Puzzle.attempt_with(count: Int, board: Board, level: Level, edit rng: Rng) -> Puzzle? {
+  require count <= board.cells.size
+  claim if result is some(puzzle) {
+    puzzle.number_count() == count and puzzle.grade == level and puzzle.board == board
+  }
+
+  // A nearly full board is only hard where its empty cells lie close together. Thinning just one
+  // patch finds that as well as thinning the whole board does, in far less time.
+  patch = scatter.patch(board, patch_per_empty_cell * (board.cells.size - count), edit rng)
+  puzzle = try Puzzle.attempt(board, level, patch, edit rng)
+  if puzzle.number_count() < count { return puzzle.filled_to(count, edit rng) }
+
+  // One that's thinned all over, with nothing put back, could turn up again as a sparse puzzle.
+  if puzzle.number_count() == count and patch.size < board.cells.size { puzzle } else { none }
+}
+
+// Tries one new fence, and removes numbers only from these cells.
+fn Puzzle.attempt(board: Board, level: Level, cells: [Int], edit rng: Rng) -> Puzzle? {
+  claim if result is some(puzzle) { puzzle.grade == level and puzzle.board == board }
+
+  fence = try grow_solvable_fence(board, level, edit rng)
+  clues = remove_clues(board, fence, level, cells, edit rng)
+  if is_easier_than(board, clues, level) { return none }
+
+  proof loops.dots_have_two_lines_or_none(board, fence)
+  Puzzle { board, fence, clues, grade: level }
 }
 
 // Puts numbers back, all over the board, until there are `count`. Returns none if too many of them
@@ -122,14 +150,14 @@ fn grow_solvable_fence(board: Board, level: Level, edit rng: Rng) -> Fence? {
   none
 }
 
-// Tries each number once, in a random order.
-fn remove_clues(board: Board, fence: Fence, level: Level, edit rng: Rng) -> Clues {
+// Tries each of these cells' numbers once, in a random order.
+fn remove_clues(board: Board, fence: Fence, level: Level, cells: [Int], edit rng: Rng) -> Clues {
   proved require recovers(board, fence, all_clues(board, fence), level)
   claim numbers_are_true(board, fence, result)
   claim recovers(board, fence, result, level)
 
   var clues = all_clues(board, fence)
-  var order = List.filled_by(clues.size, cell => cell)
+  var order = copy cells
   rng.shuffle(edit order)
   for cell in order {
     // A number is removed only if the solver still decides every edge without it.

@@ -21,3 +21,12 @@ pub fn far_apart(board: Board, cells: [Int], edit rng: Rng) -> List<Int> {
 
   order
 }
+
+// Returns the `size` cells that are nearest to a random one, or all of them if there are fewer.
+pub fn patch(board: Board, size: Size, edit rng: Rng) -> List<Int> {
+  middle = board.cells[rng.below(board.cells.size)].center
+  List
+    .filled_by(board.cells.size, cell => cell)
+    .sorted_by(cell => board.cells[cell].center.squared_distance(middle))
+    .first_items(size)
+}

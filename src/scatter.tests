@@ -18,3 +18,14 @@ test "the first 12 cells of a 10x10 reach every quarter, and none touches anothe
   corners = first.flat_map(cell => cell.corners)
   expect Set.of(corners).size == corners.size
 }
+
+test "a patch is the cells around one, and no more than the board has" (seed: u32) {
+  board = Board(:square, 10, 10)
+  var rng = random.new(seed)
+  expect patch(board, 0, edit rng).is_empty()
+  expect patch(board, 400, edit rng).sorted() == all_cells(board)
+
+  cells = patch(board, 9, edit rng).map(cell => board.cells[cell])
+  expect Set.of(cells.map(cell => cell.center)).size == 9
+  expect cells.all(it => (it.row - cells[0].row).abs() + (it.column - cells[0].column).abs() <= 4)
+}
