@@ -33,9 +33,10 @@ None.
   simpler steps than a hard one, but not many more numbers.
 - `--numbers` takes a whole percent from 1 to 100, and rounds its share of the cells up. A puzzle
   that shows that many is the one that I'd get without it. Any other shows exactly that many.
-- Extra numbers are spread over the board, and any that would change the grade is passed over.
-- If a puzzle can't take enough numbers at its grade, or then repeats an earlier one, another takes
-  its place, with a loop of its own. Above 75%, that one's empty cells lie in one part of the board.
+- Extra numbers are spread over the board, and any that would change the grade is passed over. Of
+  four or more, no half of the board gets over three quarters.
+- If a puzzle can't take enough numbers in that way, or repeats an earlier one, a newly drawn one
+  takes its place. Above 75%, its few empty cells lie in one patch of the board.
 - The search for it stops after 100,000 tries divided by the board's cells, and so does the batch.
   So a share may be refused although some rare puzzle has it.
 - Every second row of a honeycomb is one cell shorter, and its edges are drawn as faint guides.

@@ -143,15 +143,15 @@ fn Batch.filled_page(self, sparse: Page, share: Percent, edit used: Set<Clues>) 
   Page { ..sparse, puzzles }
 }
 
-// Keeps the sparse puzzle if it shows enough, or else adds to it. Where that would change its grade
-// or repeat a puzzle, another takes its place.
+// Keeps the sparse puzzle if it shows enough, or else adds to it. Where that would change its
+// grade, bunch the extra numbers or repeat a puzzle, another takes its place.
 fn Batch.filled_puzzle(self, number: Int, sparse: Puzzle, count: Int, used: Set<Clues>) -> Puzzle {
   // The sparse puzzles' streams count up from 0, so these count down.
   var rng = random.stream(@seed, -1 - stream_index(number, sparse.grade))
   if sparse.number_count() >= count {
     if not used.has(sparse.clues) { return sparse }
-  } else if sparse.filled_to(count, edit rng) is some(filled) and not used.has(filled.clues) {
-    return filled
+  } else if sparse.filled_to(count, edit rng) is some(filled) {
+    if not used.has(filled.clues) and not filled.bunches_extras(sparse) { return filled }
   }
 
   var has_repeats = false

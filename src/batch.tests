@@ -87,6 +87,19 @@ test "with a share, each puzzle is new, keeps its grade, and is untouched or has
   expect all_puzzles(Batch { ..batch, share, count: 5 }) == puzzles[..5]
 }
 
+test "an expert puzzle's extra numbers aren't bunched in one half" {
+  set_time_limit(120s)
+  batch = Batch { ..small_batch(24, :expert), size: BoardSize { columns: 6, rows: 6 } }
+  sparse = all_puzzles(batch)
+  for index, puzzle in all_puzzles(Batch { ..batch, share: 60 }) {
+    extras = List.filled_by(36, cell => cell).filter(i => puzzle.clues[i] != sparse[index].clues[i])
+    if puzzle.fence != sparse[index].fence or extras.size < 4 { continue }
+    for half in [extras.count(cell => cell < 18), extras.count(cell => cell % 6 < 3)] {
+      expect extras.size <= 4 * half <= 3 * extras.size
+    }
+  }
+}
+
 test "even a puzzle that shows enough is replaced if an earlier one was filled to the same numbers" {
   batch = smallest_batch(1, :hard)
   sparse = all_puzzles(batch)[0]

@@ -119,6 +119,12 @@ pub fn Puzzle.filled_to(self, count: Int, edit rng: Rng) -> Puzzle? {
   none
 }
 
+// A small board that needs trials may only take its extra numbers on one side.
+pub fn Puzzle.bunches_extras(self, sparse: Puzzle) -> Bool {
+  cells = List.filled_by(@clues.size, cell => cell)
+  scatter.is_bunched(@board, cells.filter(cell => @clues[cell] != sparse.clues[cell]))
+}
+
 fn all_clues(board: Board, fence: Fence) -> Clues {
   claim numbers_are_true(board, fence, result)
 

@@ -22,6 +22,19 @@ pub fn far_apart(board: Board, cells: [Int], edit rng: Rng) -> List<Int> {
   order
 }
 
+// Whether there are four cells or more, and over three quarters lie in one half of the board.
+pub fn is_bunched(board: Board, cells: [Int]) -> Bool {
+  extent = board.extent()
+  centers = cells.map(cell => board.cells[cell].center)
+  halves = [
+    centers.count(at => 2 * at.x < extent.x),
+    centers.count(at => 2 * at.x > extent.x),
+    centers.count(at => 2 * at.y < extent.y),
+    centers.count(at => 2 * at.y > extent.y),
+  ]
+  cells.size >= 4 and halves.any(half => 4 * half > 3 * cells.size)
+}
+
 // Returns the `size` cells that are nearest to a random one, or all of them if there are fewer.
 pub fn patch(board: Board, size: Size, edit rng: Rng) -> List<Int> {
   middle = board.cells[rng.below(board.cells.size)].center

@@ -19,6 +19,13 @@ test "the first 12 cells of a 10x10 reach every quarter, and none touches anothe
   expect Set.of(corners).size == corners.size
 }
 
+test "four cells in one half are bunched, but not three of four, or those on the middle line" {
+  board = Board(:square, 5, 5)
+  expect is_bunched(board, each([0, 4, 5, 9], [15, 19, 20, 24], [0, 1, 20, 21], [3, 4, 23, 24]))
+  expect not is_bunched(board, each([0, 4, 5, 24], [2, 7, 17, 22], [10, 11, 13, 14]))
+  expect not is_bunched(board, [0, 1, 5])
+}
+
 test "a patch is the cells around one, and no more than the board has" (seed: u32) {
   board = Board(:square, 10, 10)
   var rng = random.new(seed)
