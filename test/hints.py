@@ -295,8 +295,11 @@ for grid in SIDES:
     check(grid, 4, 4, "-n 60 --seed 1")
     check(grid, 7, 7, "-n 16 --seed 1")
     check(grid, 4, 13, "-n 4 --seed 1")
+    check(grid, 7, 7, "-n 4 --seed 1 --numbers 80")
+    check(grid, 5, 5, "-l medium -n 4 --seed 1 --numbers 100")
 check("honeycomb", 4, 4, "-l expert -n 7 --seed 1")
 check("square", 30, 4, "-l hard -n 1 --seed 5")
+check("square", 10, 10, "-l easy -n 2 --seed 5 --numbers 55")
 
 check_guide("square", [
     ({}, "line r1c1 top"),

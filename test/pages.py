@@ -140,11 +140,13 @@ def read_figures(path, grid):
     return [Figure(caption, board, grid) for caption, board in zip(captions, boards, strict=True)]
 
 
-def check(grid, columns, rows, levels, counts_answers=True):
-    folder = f"{grid}-{columns}x{rows}"
+def check(grid, columns, rows, levels, counts_answers=True, share=None):
+    folder = f"{grid}-{columns}x{rows}-{share}"
     options = f"-g {grid} -s {columns}x{rows} -n {len(levels)} --seed 1".split()
     if len(set(levels)) == 1:
         options += ["--level", levels[0]]
+    if share:
+        options += ["--numbers", str(share)]
     printed = subprocess.check_output([os.environ["PROGRAM"], folder, *options], text=True)
 
     puzzles, keys, listing = [], [], []
@@ -167,6 +169,7 @@ def check(grid, columns, rows, levels, counts_answers=True):
         assert puzzle.row_lengths() == row_lengths, f"{folder} has another size"
         assert puzzle.dots == key.dots and puzzle.numbers == key.numbers
         assert not puzzle.polygons, "the puzzle shows its answer"
+        assert not share or 100 * len(puzzle.numbers) >= share * len(puzzle.sides), "too few numbers"
         fence = key.fence()
         for center, number in puzzle.numbers.items():
             assert number == sum(side in fence for side in puzzle.sides[center])
@@ -183,7 +186,11 @@ for grid in ("square", "honeycomb"):
     check(grid, 8, 11, LEVELS)
     check(grid, 4, 30, LEVELS)
     check(grid, 30, 4, LEVELS)
+    check(grid, 7, 7, LEVELS * 2, share=55)
+    check(grid, 7, 7, LEVELS * 2, share=80)
+    check(grid, 6, 6, ["medium"] * 4, share=100)
 
 # This is the slowest puzzle that the limits allow.
 check("honeycomb", 30, 30, ["expert"], counts_answers=False)
 check("square", 30, 30, ["easy"], counts_answers=False)
+check("square", 30, 30, ["easy"], counts_answers=False, share=100)

@@ -239,6 +239,7 @@ for grid in ("square", "honeycomb"):
         ("12", 1), ("10x7", 6),
     ]:
         check(grid, size, count)
+    check(grid, "10", 2, "-l easy --numbers 100")
 
 # Only a puzzle like this has steps of four digits.
 check("honeycomb", "30x30", 1, "-l expert")
