@@ -73,12 +73,8 @@ pub TooFull is Shown {
 
 // Makes the pages in order, and hands each one over as soon as it's ready.
 pub fn Batch.each_page<E>(self, handle: fn(Page) fails E) {
-  // The sparse puzzles have a memory of their own, so that they're the same with any share or none.
-  var used = Set<Clues>(), filled = Set<Clues>()
-  for number in 1..=@page_count() {
-    page = @page(number, edit used)
-    handle(if @share is some(share) { @filled_page(page, share, edit filled) } else { page })
-  }
+  var sparse = Set<Clues>(), filled = Set<Clues>()
+  for number in 1..=@page_count() { handle(@page(number, edit sparse, edit filled)) }
 }
 
 fn Batch.page_count(self) -> Int { @count.ceil_div(@layout().capacity()) }
@@ -87,8 +83,38 @@ spec fn Batch.asks_for(self, number: Int, grade: Level) -> Bool {
   if @level is some(level) { grade == level } else { Int(grade) == (number - 1) % 4 }
 }
 
-// Makes the sparse puzzles of one page. Pages and puzzles are both numbered from 1.
-fn Batch.page(self, number: Int, edit used: Set<Clues>) -> Page {
+spec fn shows(puzzle: Puzzle, share: Int) -> Bool {
+  100 * puzzle.clues.count(clue => clue is not none) >= share * puzzle.board.cells.size
+}
+
+// Makes the puzzles of one page. Pages and puzzles are both numbered from 1. The sparse puzzles
+// have a memory of their own, so that they're the same with any share or none.
+fn Batch.page(self, number: Int, edit sparse: Set<Clues>, edit filled: Set<Clues>) -> Page {
+  require 1 <= number <= @page_count()
+
+  // Every puzzle shows at least the share of numbers that was asked for.
+  claim if succeeds and @share is some(share) {
+    every puzzle in result.puzzles { shows(puzzle, share) }
+  }
+
+  // With a share or without, each has the grade that was asked for, and none comes twice.
+  claim if succeeds {
+    every index, puzzle in result.puzzles { @asks_for(result.first_number + index, puzzle.grade) }
+  }
+
+  claim if succeeds { result.puzzles.all_distinct(puzzle => puzzle.clues) }
+  claim if succeeds {
+    every puzzle in result.puzzles {
+      not (if @share is none { old sparse } else { old filled }).has(puzzle.clues)
+    }
+  }
+
+  page = @sparse_page(number, edit sparse)
+  if @share is some(share) { @filled_page(page, share, edit filled) } else { page }
+}
+
+// Makes a page as it would be with no share of numbers.
+fn Batch.sparse_page(self, number: Int, edit used: Set<Clues>) -> Page {
   require 1 <= number <= @page_count()
 
   // Each puzzle has the grade that was asked for.
@@ -132,8 +158,33 @@ fn Batch.page(self, number: Int, edit used: Set<Clues>) -> Page {
 }
 
 fn Batch.filled_page(self, sparse: Page, share: Percent, edit used: Set<Clues>) -> Page {
+  claim if succeeds {
+    result.first_number == sparse.first_number and result.puzzles.size == sparse.puzzles.size
+  }
+
+  // More numbers never change a grade.
+  claim if succeeds {
+    every index, puzzle in result.puzzles {
+      shows(puzzle, share) and puzzle.grade == sparse.puzzles[index].grade
+    }
+  }
+
+  // Nor do they make a puzzle come twice, on this page or on a later one.
+  claim if succeeds { result.puzzles.all_distinct(puzzle => puzzle.clues) }
+  claim if succeeds {
+    every puzzle in result.puzzles { not (old used).has(puzzle.clues) and used.has(puzzle.clues) }
+  }
+
+  claim every clues: Clues {
+    if (old used).has(clues) { used.has(clues) }
+  }
+
   var puzzles = List<Puzzle>()
   for index, draft in sparse.puzzles {
+    invariant puzzles.size == index
+    invariant puzzles.all_distinct(puzzle => puzzle.clues)
+    invariant every puzzle in puzzles { used.has(puzzle.clues) }
+
     count = (share * draft.board.cells.size).ceil_div(100)
     puzzle = @filled_puzzle(sparse.first_number + index, draft, count, used)
     used.add(puzzle.clues)
@@ -146,6 +197,16 @@ fn Batch.filled_page(self, sparse: Page, share: Percent, edit used: Set<Clues>) 
 // Keeps the sparse puzzle if it shows enough, or else adds to it. Where that would change its
 // grade, bunch the extra numbers or repeat a puzzle, another takes its place.
 fn Batch.filled_puzzle(self, number: Int, sparse: Puzzle, count: Int, used: Set<Clues>) -> Puzzle {
+  claim if succeeds {
+    result.grade == sparse.grade and result.board == sparse.board and not used.has(result.clues)
+  }
+
+  claim if sparse.number_count() >= count and not used.has(sparse.clues) {
+    succeeds and result == sparse
+  } else {
+    fails or result.number_count() == count
+  }
+
   // The sparse puzzles' streams count up from 0, so these count down.
   var rng = random.stream(@seed, -1 - stream_index(number, sparse.grade))
   if sparse.number_count() >= count {

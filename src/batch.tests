@@ -59,7 +59,7 @@ test "a batch gives up after 100 repeats in a row, and no sooner" {
     used.add((batch.puzzle(3, used) else panic("it gave up early")).clues)
   }
 
-  expect batch.page(1, edit used) fails RanOut { number: 3 }
+  expect batch.sparse_page(1, edit used) fails RanOut { number: 3 }
 }
 
 test "with a share, each puzzle is new, keeps its grade, and is untouched or has the exact count" {
