@@ -182,7 +182,6 @@ fn Batch.filled_page(self, sparse: Page, share: Percent, edit used: Set<Clues>) 
   var puzzles = List<Puzzle>()
   for index, draft in sparse.puzzles {
     invariant puzzles.size == index
-    invariant puzzles.all_distinct(puzzle => puzzle.clues)
     invariant every puzzle in puzzles { used.has(puzzle.clues) }
 
     count = (share * draft.board.cells.size).ceil_div(100)

@@ -157,7 +157,7 @@ pub proof fn joining(
   tracked_at(board, lines, far_ends, count, to, from)
   longer = lines + [edge]
   joined = far_ends.with_item_at(head, tail).with_item_at(tail, head)
-  after_line(board, lines, edge, tail)
+  after_line(board, lines, edge, tail)  // The new line makes one strand of the two at its ends.
 
   // The two far ends are now the loose ends of one strand.
   prove head != tail and lines_at(board, longer, head) == 1 and lines_at(board, longer, tail) == 1
