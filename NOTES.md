@@ -37,6 +37,8 @@ None.
   four or more, no half of the board gets over three quarters.
 - If a puzzle can't take enough numbers in that way, or repeats an earlier one, a newly drawn one
   takes its place. Above 75%, its few empty cells lie in one patch of the board.
+- Rule 7 comes first, so even a puzzle that shows enough is replaced if an earlier one was filled to
+  the very same numbers. That's never been seen in a real batch.
 - The search for it stops after 100,000 tries divided by the board's cells, and so does the batch.
   So a share may be refused although some rare puzzle has it.
 - Every second row of a honeycomb is one cell shorter, and its edges are drawn as faint guides.

@@ -7,10 +7,11 @@ pages print at full size on A4 or US Letter.
 
 Build it with `stet build -o tmp/oneloop`, and then:
 
-    tmp/oneloop tmp/pages                                  # one 7x7 puzzle of each level
-    tmp/oneloop tmp/pages --level medium --count 12        # a dozen at your own level
+    tmp/oneloop tmp/pages                                     # one 7x7 puzzle of each level
+    tmp/oneloop tmp/pages --level medium --count 12           # a dozen at your own level
     tmp/oneloop tmp/pages --grid honeycomb --size 10x12 --level hard --seed 7
-    tmp/oneloop tmp/pages --hints                          # with help for when you're stuck
+    tmp/oneloop tmp/pages --hints                             # with help for when you're stuck
+    tmp/oneloop tmp/pages --size 5 --level easy --numbers 80  # for a beginner: 20 numbers of 25
 
 It lists the files that it saved in the folder, and each puzzle's grade. Each run makes a new batch,
 unless you repeat the `--seed` that's on its pages. A side may be 4 to 30 cells long. A 7x7 puzzle
@@ -29,6 +30,17 @@ A puzzle's grade is the lowest level that decides every edge. Each level include
 Those counts take in every edge that follows from the supposed one, nearest first, whether or not the
 contradiction needs it. Equally near edges are taken in the solver's own order, so the mirror image
 of a hard or an expert puzzle may grade differently.
+
+## More numbers
+A puzzle usually shows a number in under half of its cells. With `--numbers PERCENT`, from 1 to 100,
+it shows one in at least that share, so `--numbers 60` asks for 30 of a 7x7's 49. A puzzle that
+already shows enough is left as it is. Any other gets exactly that many, spread over the board.
+
+A puzzle always keeps the level that you asked for. More numbers tend to make it easier, so one that
+can't take enough is replaced by another. If none is found after some seconds, the command says so,
+exits with 1 and keeps its finished pages. On a 7x7, easy and medium reach 100%, hard about 90% and
+expert about 85%. Without `--level`, the batch includes expert puzzles. Easy reaches 100% on any
+board, though the smallest have only so many different full puzzles.
 
 ## Hints
 With `--hints`, each page gets two more files, which adds about 2 seconds to the slowest puzzle.
@@ -67,6 +79,8 @@ Each step is of the first kind in this table that decides anything.
 - From the numbers that are left, the solver at the puzzle's grade decides every edge, and finds
   that loop.
 - The solver at a lower level doesn't finish, and the grade is the one that you asked for.
+- With `--numbers`, it has a number in at least that share of its cells. The checks on its grade and
+  on repeats are of the puzzle with its extra numbers.
 - Its numbers differ from the others' on its page, and from those remembered from earlier pages.
   Carrying that memory from page to page is only tested.
 - With `--hints`, its steps decide every edge exactly once, as in the key. No numbered step is of a
@@ -80,7 +94,10 @@ don't say that those make a grid, how much a level deduces, or that the program 
   a separate, slow model of those words does. That model also judges each trial of hard and expert
   on 24 puzzles: none is cut short before 8 or 32 edges, and no contradiction is more than 6 edges
   beyond that.
-- That the boards are built correctly, that the loop bends often, and that a puzzle is always found.
+- That the boards are built correctly, that the loop bends often, and that a puzzle is always found
+  without `--numbers`.
+- That `--numbers` leaves alone a puzzle that shows enough, gives any other exactly the count that
+  was asked for, and spreads the extra ones. How high a share each level reaches was only measured.
 - That the pages show each puzzle and its key faithfully, with the columns and rows that you asked
   for, that a puzzle's page doesn't show its answer, and that the printed list matches the pages.
   Answers are counted afresh from pages of 6x6, 7x7, 8x11, 4x30 and 30x4.
