@@ -105,8 +105,20 @@ fn Batch.page(self, number: Int, edit sparse: Set<Clues>, edit filled: Set<Clues
   claim if succeeds { result.puzzles.all_distinct(puzzle => puzzle.clues) }
   claim if succeeds {
     every puzzle in result.puzzles {
-      not (if @share is none { old sparse } else { old filled }).has(puzzle.clues)
+      if @share is none {
+        not (old sparse).has(puzzle.clues) and sparse.has(puzzle.clues)
+      } else {
+        not (old filled).has(puzzle.clues) and filled.has(puzzle.clues)
+      }
     }
+  }
+
+  claim every clues: Clues {
+    if (old sparse).has(clues) { sparse.has(clues) }
+  }
+
+  claim every clues: Clues {
+    if (old filled).has(clues) { filled.has(clues) }
   }
 
   page = @sparse_page(number, edit sparse)
