@@ -34,7 +34,9 @@ of a hard or an expert puzzle may grade differently.
 ## More numbers
 A puzzle usually shows a number in under half of its cells. With `--numbers PERCENT`, from 1 to 100,
 it shows one in at least that share, so `--numbers 60` asks for 30 of a 7x7's 49. A puzzle that
-already shows enough is left as it is. Any other gets exactly that many, spread over the board.
+already shows enough is left as it is, unless it would then repeat an earlier one. Any other gets
+exactly that many. The extra ones are spread over the board, but on a nearly full hard or expert
+puzzle, the cells that stay empty often lie close together.
 
 A puzzle always keeps the level that you asked for. More numbers tend to make it easier, so one that
 can't take enough is replaced by another. If none is found after some seconds, the command says so,
@@ -79,31 +81,33 @@ Each step is of the first kind in this table that decides anything.
 - From the numbers that are left, the solver at the puzzle's grade decides every edge, and finds
   that loop.
 - The solver at a lower level doesn't finish, and the grade is the one that you asked for.
-- With `--numbers`, it has a number in at least that share of its cells. The checks on its grade and
-  on repeats are of the puzzle with its extra numbers.
-- Its numbers differ from the others' on its page, and from those remembered from earlier pages.
-  Carrying that memory from page to page is only tested.
+- With `--numbers`, it has a number in at least that share of its cells. All the other checks are
+  made with those extra numbers in place.
+- No other puzzle on its page has the same numbers in the same cells. It's also checked against a
+  list of the earlier pages' puzzles, but passing that list from page to page is only tested.
 - With `--hints`, its steps decide every edge exactly once, as in the key. No numbered step is of a
   kind beyond its grade, and no `what if` has another inside it.
 
-**The proofs stop** at the puzzle and its steps in memory, where a board is lists of dots, edges and cells. They
-don't say that those make a grid, how much a level deduces, or that the program finishes.
+**The proofs stop** at each puzzle and its steps, before they're drawn or saved. They don't cover
+reading your options, the shape of the board or how much each level can deduce. Nor do they say that
+the program finishes, or that it makes as many puzzles as you asked for.
 
 **Only tested:**
 - That the levels are as the table says. On 7x7 puzzles, easy and medium decide just the edges that
   a separate, slow model of those words does. That model also judges each trial of hard and expert
   on 24 puzzles: none is cut short before 8 or 32 edges, and no contradiction is more than 6 edges
   beyond that.
-- That the boards are built correctly, that the loop bends often, and that a puzzle is always found
-  without `--numbers`.
+- That the boards are built correctly, that the loop bends often, and that you get as many puzzles
+  as you asked for, unless the command says why not.
 - That `--numbers` leaves alone a puzzle that shows enough, gives any other exactly the count that
-  was asked for, and spreads the extra ones. How high a share each level reaches was only measured.
+  was asked for, and spreads the extra ones. The spread isn't tested on a puzzle that replaces
+  another, and how high a share each level reaches was only measured.
 - That the pages show each puzzle and its key faithfully, with the columns and rows that you asked
   for, that a puzzle's page doesn't show its answer, and that the printed list matches the pages.
   Answers are counted afresh from pages of 6x6, 7x7, 8x11, 4x30 and 30x4.
 - That each step follows by its kind from the earlier steps and just the numbers that it names, that
   no simpler kind decides anything, and that no `chain` has a spare number and no `what if` a spare
-  edge. A separate, slow model reads the saved steps of about 170 puzzles for this. On a 30x30 it
+  edge. A separate, slow model reads the saved steps of about 190 puzzles for this. On a 30x30 it
   doesn't look for simpler kinds, or for what's spare.
 - That a `what if` is no more than 6 edges beyond its grade's 8 or 32, and that steps are always
   found. If they failed their check, the command would stop before it saved that page.
