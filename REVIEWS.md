@@ -1,5 +1,54 @@
 # Reviews
 
+## 2027-01-07, a second look after `--numbers`
+One bug was found.
+
+### Bug: `--hints` panics on some expert honeycombs
+**Input:** `oneloop pages -g honeycomb -l expert -n 1 --seed 8583 --hints`
+
+**The right answer:** the puzzle, its key, its map and its steps, and exit code 0. Without `--hints`,
+the same options save an expert puzzle with 21 numbers. NOTES.md says that the steps finish every
+puzzle (rule 9), and that `--hints` changes no other output.
+
+**What it did:** it saved nothing, and exited with 101 and a stack trace that begins:
+
+    stopped: Requires at src/what_if.stet:52 (Sheet.mark: require @is_open(mark.edge))
+
+In a longer batch, that page and all the later ones are lost. `-g honeycomb -l expert -n 600 --seed 8
+--hints` stops after No. 240. Repeating the command stops at the same place, so those puzzles can't
+be had with hints. The program did the same before `--numbers` was added.
+
+These stop in the same way, each with `-g honeycomb -l expert --hints`:
+
+| Size | Other options | How often |
+|-|-|-|
+| 7x7 | `-n 1`, and `--seed` 19723, 24629, 30883, 71608 or 80138 | 11 of 166,000 puzzles |
+| 10x10 | `-s 10 -n 100`, and `--seed` 45 or 96 | 2 of 12,100 |
+| 18x18 | `-s 18 -n 1`, and `--seed` 242 or 1697 | 2 of 2,700 |
+| others | `-s 14x12 -n 2 --seed 6062`, and `-s 9x14 -n 5 --seed 2379` | |
+
+I never saw it at hard, or on squares, where I tried over 85,000 expert puzzles.
+
+### What else I tried
+The review below tried hints mostly on small boards, and only high shares on large ones. These
+turned up nothing more, and I have no new question for the owner.
+
+- About 95,000 hard and expert puzzles with `--hints`, from 8x8 to 14x14 and on long boards 4 cells
+  wide, a third of them with `--numbers`. Two had the bug. The rest all have a `what if`, and none
+  is more than 3 edges beyond its grade's 8 or 32.
+- 400 puzzles from 10x10 to 16x16 through the model in test/hints.py. I also checked that each
+  "impossible where" names the right dot, which that model doesn't read.
+- 300 random batches without `--numbers`, against a build from before that option. Every file and
+  line was the same.
+- Easy at 100% on all 1,458 boards, with each map through test/printing.py. I also looked at a
+  honeycomb's map and a 30x30 key in Chromium.
+- Shares from 38 to 55 on 22x22 and 30x30, at hard and expert, and from 94 to 99 on 10x10, 20x20 and
+  10x30, at expert. None took over 10 s. The shares that README.md gives for a 7x7 were all reached,
+  with 12 seeds on each grid.
+- 600 seeds, some 2^32 or 2^62 apart. No two of their 14,400 puzzles share a loop.
+- Batches of 3,000 on 4x4, whether the loop spans a 4x30 or a 30x4, Ctrl-C during a long search, and
+  a folder that's named by an empty argument, by `-` or with a leading dash.
+
 ## 2027-01-07, after `--numbers`
 No bug was found.
 
