@@ -191,6 +191,8 @@ test "hints are listed after each page's keys, and change nothing else" with sce
       [[5, 4, 5, 6, 5, 7], [5]],
     ),
     ("--size 30x4 --level hard --count 1 --seed 5", "square-30x4-hard-count1-seed5", [[47]]),
+    ("-g honeycomb -l expert -n 1 --seed 8583", "honeycomb-7x7-expert-count1-seed8583", [[21]]),
+    ("-g honeycomb -l expert -n 1 --seed 24629", "honeycomb-7x7-expert-count1-seed24629", [[21]]),
   )
   with_tool(() => {
     plain = run_command("a {options}").stdout

@@ -245,11 +245,32 @@ def groups(path, kind):
     return [group for group in xml.parse(path).getroot() if group.get("class") == kind]
 
 
+def run(folder, options):
+    return subprocess.check_output([os.environ["PROGRAM"], folder, *options.split()], text=True)
+
+
 def check(grid, columns, rows, options, checks_simplest=True):
     folder = Path(f"{grid}-{columns}x{rows}")
     print(folder, options)
-    options = f"-g {grid} -s {columns}x{rows} --hints {options}".split()
-    listing = subprocess.check_output([os.environ["PROGRAM"], folder, *options], text=True)
+    listing = run(folder, f"-g {grid} -s {columns}x{rows} --hints {options}")
+    check_pages(grid, columns, rows, folder, listing, checks_simplest)
+
+
+def check_with_and_without(grid, columns, rows, options, last_counts):
+    """Hints change no puzzle or key. The last page, which has these counts, is read in full."""
+    options = f"-g {grid} -s {columns}x{rows} {options}"
+    print(options)
+    plain, listing = run("without", options), run("with", f"{options} --hints")
+    assert listing == re.sub(r"(.*)-keys.svg\n", r"\g<0>\1-hints.svg\n\1-steps.txt\n", plain)
+    for name in re.findall(r".*\.svg", plain):
+        assert Path("with", name).read_bytes() == Path("without", name).read_bytes(), name
+
+    last_page = listing[listing.rindex(re.findall(r".*-puzzles.svg", listing)[-1]) :]
+    assert [int(count) for count in re.findall(r"(\d+) numbers", last_page)] == last_counts
+    check_pages(grid, columns, rows, Path("with"), last_page, checks_simplest=True)
+
+
+def check_pages(grid, columns, rows, folder, listing, checks_simplest):
     headings = []
     for name in re.findall(r"(.*)-puzzles.svg", listing):
         blank, keys, hints = (folder / f"{name}-{kind}.svg" for kind in ("puzzles", "keys", "hints"))
@@ -300,6 +321,13 @@ for grid in SIDES:
 check("honeycomb", 4, 4, "-l expert -n 7 --seed 1")
 check("square", 30, 4, "-l hard -n 1 --seed 5")
 check("square", 10, 10, "-l easy -n 2 --seed 5 --numbers 55")
+
+# In a trial of each of these, a chain finds both that an edge is a line and that it's a cross.
+check_with_and_without("honeycomb", 7, 7, "-l expert -n 1 --seed 8583", [21])
+check_with_and_without("honeycomb", 7, 7, "-l expert -n 1 --seed 24629", [21])
+check_with_and_without("honeycomb", 9, 14, "-l expert -n 5 --seed 2379", [48])
+check_with_and_without("honeycomb", 18, 18, "-l expert -n 1 --seed 242", [136])
+check_with_and_without("square", 9, 9, "-l expert -n 440 --seed 77", [33, 33, 33, 31])
 
 check_guide("square", [
     ({}, "line r1c1 top"),
