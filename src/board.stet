@@ -35,6 +35,7 @@ pub type Board {
     every edge: Size { @dots[dot].edges.has(edge) == ends_at(@edges, edge, dot) }
   }
   claim every dot in @dots { dot.edges.all_distinct(edge => edge) }
+  claim every cell in @cells { cell.sides.all_distinct(side => side) }
 
 pub spec fn ends_at(edges: [Edge], edge: Int, dot: Int) -> Bool {
   0 <= edge < edges.size and (edges[edge].from == dot or edges[edge].to == dot)
@@ -88,6 +89,7 @@ fn Board.add_cell(edit self, row: Int, column: Int, center: Point, take corners:
   for i, from in corners {
     to = corners[(i + 1) % corners.size]
     side = @edge_between(from, to) else @add_edge(from, to)
+    if sides.has(side) { panic("a cell's corners are all different") }
     @edges[side].cells.push(@cells.size)
     sides.push(side)
   }

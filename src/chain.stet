@@ -14,6 +14,8 @@ type Chain {
 // there, with the others nearest first. In the end, the chain finds nothing if any number is left
 // out.
 fn Sheet.chain_step(self, take candidates: List<Size>) -> Step? {
+  claim if result is some(step) { @can_take(step.marks) }
+
   var needed = List<Size>()
   loop {
     var chain = Chain(self)
@@ -84,6 +86,8 @@ fn Sheet.finds_anything(self, edges: [Size], ways: Ways) -> Bool {
 
 // Every side of a cell ends at one of its corners, so the dots know all that the chain does.
 fn Chain.step(self, take cells: List<Size>) -> Step {
+  claim @sheet.can_take(result.marks)
+
   var marks = List<Mark>()
   for dot in cells.flat_map(cell => @sheet.board.cells[cell].corners) {
     if @dot_ways[dot].is_empty() { return Step { kind: :chain, cells } }

@@ -41,6 +41,17 @@ pub type Sheet {
   strand_count: Int = 0,
   is_closed: Bool = false,  // Whether some strand has met itself.
 }
+  claim @may_mark.size == @marks.size
+  claim every edge in 0..@marks.size {
+    if @may_mark[edge] { @marks[edge] is none }
+  }
+
+// The marks can all be made, one after another, without deciding any edge twice.
+spec fn Sheet.can_take(self, marks: [Mark]) -> Bool {
+  marks.all_distinct(mark => mark.edge) and every mark in marks { @is_unmarked(mark.edge) }
+}
+
+spec fn Sheet.is_unmarked(self, edge: Size) -> Bool { edge < @marks.size and @marks[edge] is none }
 
 pub fn Sheet.new(board: read Board, clues: read Clues) -> Sheet {
   cells = List.filled_by(clues.size, cell => Size(cell))
@@ -64,7 +75,9 @@ pub fn Sheet.new(board: read Board, clues: read Clues) -> Sheet {
 pub fn Sheet.is_open(self, edge: Size) -> Bool { @marks[edge] is none }
 
 pub fn Sheet.mark(edit self, mark: Mark) {
-  require @is_open(mark.edge)
+  // No edge is ever decided twice, even in a trial.
+  proved require @is_unmarked(mark.edge)
+  claim @marks == (old @marks).with_item_at(mark.edge, some(mark.is_line))
 
   @marks[mark.edge] = mark.is_line
   @may_mark[mark.edge] = false
@@ -101,6 +114,8 @@ fn Sheet.join(edit self, from: Size, to: Size) {
 pub fn Sheet.next_step(self) -> Step? { @simplest_step(@numbered, @numbered) }
 
 fn Sheet.simplest_step(self, for_corners: [Size], for_chain: [Size]) -> Step? {
+  claim if result is some(step) { @can_take(step.marks) }
+
   @dots_step()
     else @count_step()
     else @closing_step()
@@ -110,6 +125,9 @@ fn Sheet.simplest_step(self, for_corners: [Size], for_chain: [Size]) -> Step? {
 
 // Returns the open edges about which all of these ways agree.
 fn Sheet.verdicts(self, edges: [Size], ways: Ways) -> List<Mark> {
+  claim every mark in result { @is_unmarked(mark.edge) }
+  claim if edges.all_distinct(edge => edge) { @can_take(result) }
+
   var marks = List<Mark>()
   for slot, edge in edges {
     if @may_mark[edge] and ways.verdict(slot) is some(is_line) {
@@ -121,6 +139,8 @@ fn Sheet.verdicts(self, edges: [Size], ways: Ways) -> List<Mark> {
 }
 
 fn Sheet.dots_step(self) -> Step? {
+  claim if result is some(step) { @can_take(step.marks) }
+
   if @dot_ways.find_where(ways => ways.is_empty()) is some(dot) { return Step { kind: :dots, dot } }
 
   var waiting = List<Size>()
@@ -133,6 +153,12 @@ fn Sheet.dots_step(self) -> Step? {
   // The newest dot is taken first, so that a line is followed to its end.
   var sheet = copy self, marks = List<Mark>()
   while waiting.pop() is some(dot) and not sheet.dot_ways[dot].is_empty() {
+    invariant @can_take(marks)
+    invariant every mark in marks { not sheet.is_unmarked(mark.edge) }
+    invariant every edge: Size {
+      if sheet.is_unmarked(edge) { @is_unmarked(edge) }
+    }
+
     for mark in sheet.verdicts(@board.dots[dot].edges, sheet.dot_ways[dot]) {
       sheet.mark(mark)
       marks.push(mark)
@@ -144,6 +170,8 @@ fn Sheet.dots_step(self) -> Step? {
 }
 
 fn Sheet.count_step(self) -> Step? {
+  claim if result is some(step) { @can_take(step.marks) }
+
   for cell in @numbered {
     if @number_step(:count, cell, @cell_ways[cell]) is some(step) { return step }
   }
@@ -152,6 +180,8 @@ fn Sheet.count_step(self) -> Step? {
 }
 
 fn Sheet.corners_step(self, candidates: [Size]) -> Step? {
+  claim if result is some(step) { @can_take(step.marks) }
+
   for cell in candidates {
     ways = @read_with_corners(cell, @cell_ways[cell], @dot_ways)
     if @number_step(:corners, cell, ways) is some(step) { return step }
@@ -161,6 +191,8 @@ fn Sheet.corners_step(self, candidates: [Size]) -> Step? {
 }
 
 fn Sheet.number_step(self, kind: StepKind, cell: Size, ways: Ways) -> Step? {
+  claim if result is some(step) { @can_take(step.marks) }
+
   if ways.is_empty() { return Step { kind, cells: [cell] } }
   marks = @verdicts(@board.cells[cell].sides, ways)
   if marks.is_empty() { none } else { Step { kind, cells: [cell], marks } }
@@ -189,6 +221,8 @@ fn Sheet.corner_ways(self, cell: Size, corner: Size) -> ([Ways; 4], [Ways; 4]) {
 
 // This relies on `dots` to have found any branch.
 fn Sheet.closing_step(self) -> Step? {
+  claim if result is some(step) { @can_take(step.marks) }
+
   if @is_closed {
     if @reason_to_stay_open(none) is some(cells) { return Step { kind: :closing, cells } }
     marks = @markable_edges().map(edge => Mark { edge, is_line: false })

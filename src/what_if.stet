@@ -3,6 +3,8 @@ part of sheet
 
 // Takes the first of these trials whose edge is still open.
 pub fn Sheet.what_if(self, refutations: [Refutation], level: Level) -> Step? {
+  claim if result is some(step) { @can_take(step.marks) }
+
   refutation = try refutations.first_where(it => @is_open(it.edge))
   var supposed = copy self
   supposed.mark(Mark { edge: refutation.edge, is_line: refutation.is_fenced })
