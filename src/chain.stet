@@ -92,7 +92,9 @@ fn Chain.step(self, take cells: List<Size>) -> Step {
   for dot in cells.flat_map(cell => @sheet.board.cells[cell].corners) {
     if @dot_ways[dot].is_empty() { return Step { kind: :chain, cells } }
     for mark in @sheet.verdicts(@sheet.board.dots[dot].edges, @dot_ways[dot]) {
-      marks.push_unique(mark)
+      // In a trial, an edge's two dots may disagree. The first decides it, and a later step finds
+      // that this is impossible.
+      if not marks.any(it => it.edge == mark.edge) { marks.push(mark) }
     }
   }
 

@@ -75,7 +75,8 @@ class Puzzle:
         return steps
 
     def decided_by(self, known, dots, cells, reads_corners=False, carries_corners=False):
-        """Returns what these dots and numbers decide, without marking anything as it goes."""
+        """Returns each (edge, is_line) that these dots and numbers decide, without marking anything
+        as it goes. In a trial, that may have an edge both ways."""
         def choices(edges, counts):
             return [
                 set(lines) for count in counts for lines in itertools.combinations(edges, count)
@@ -99,7 +100,7 @@ class Puzzle:
         if not all(left[site] for site in sites):
             return IMPOSSIBLE
         return {
-            edge: edge in left[site][0] for site in sites for edge in edges[site]
+            (edge, edge in left[site][0]) for site in sites for edge in edges[site]
             if edge not in known and len({edge in lines for lines in left[site]}) == 1
         }
 
@@ -108,7 +109,7 @@ class Puzzle:
             meets = (len(loop & set(self.sides[cell])) == self.numbers[cell] for cell in cells)
             return loop >= lines and all(meets)
 
-        lines, found = {edge for edge in known if known[edge]}, {}
+        lines, found = {edge for edge in known if known[edge]}, set()
         unseen = set(lines)
         while unseen:
             strand, ends = set(), set(next(iter(unseen)))
@@ -120,9 +121,9 @@ class Puzzle:
                 dot for dot in set().union(*strand) if len(strand.intersection(self.edges_at[dot])) == 1
             )
             if not ends:
-                return dict.fromkeys(self.edges - known.keys(), False) if is_answer(strand) else IMPOSSIBLE
+                return {(edge, False) for edge in self.edges - known.keys()} if is_answer(strand) else IMPOSSIBLE
             if ends in self.edges and ends not in known and not is_answer(strand | {ends}):
-                found[ends] = False
+                found.add((ends, False))
         return found
 
     def finding(self, kind, cells, known):
@@ -148,12 +149,12 @@ class Puzzle:
             return self.finding(step.kind, step.cells, known) == IMPOSSIBLE
         if step.kind != "dots":
             found = self.finding(step.kind, step.cells, known)
-            return found != IMPOSSIBLE and step.marks.items() <= found.items()
+            return found != IMPOSSIBLE and step.marks.items() <= found
 
         known = dict(known)
         for edge, is_line in step.marks.items():
             found = [self.decided_by(known, [dot], []) for dot in edge]
-            if not any(marks != IMPOSSIBLE and marks.get(edge) == is_line for marks in found):
+            if not any(marks != IMPOSSIBLE and (edge, is_line) in marks for marks in found):
                 return False
             known[edge] = is_line
         return True
@@ -171,7 +172,7 @@ class Puzzle:
         def spoils(found):
             if not is_in_trial or found == IMPOSSIBLE:
                 return bool(found)
-            return step.marks != IMPOSSIBLE and found.keys() & step.marks.keys()
+            return step.marks != IMPOSSIBLE and any(edge in step.marks for edge, _ in found)
 
         for kind in KINDS[: KINDS.index(step.kind)]:
             assert not any(map(spoils, self.findings(kind, known))), f"{kind} is simpler than {step}"
