@@ -305,6 +305,30 @@ test "a puzzle that shows enough has the same numbers and loop as without --numb
   })
 }
 
+test "no two puzzles that were filled have the same loop" with scenarios {
+  set_time_limit(120s)
+  (grid, count, listed) =
+    each(("square", 12, "15 numbers in 16 cells"), ("honeycomb", 60, "13 numbers in 14 cells"))
+  var stdout = "", keys = List<Text>()
+  for index in 0..count {
+    if index % 6 == 0 {
+      page = "{grid}-4x4-medium-numbers90-count{count}-seed1-page{(index / 6 + 1).zero_pad(3)}"
+      stdout.add("{page}-puzzles.svg\n{page}-keys.svg\n")
+      keys.push("a/{page}-keys.svg")
+    }
+
+    stdout.add("  No. {index + 1}: medium, {listed}\n")
+  }
+
+  with_tool(() => {
+    expect run_command("a -g {grid} -s 4 -l medium --numbers 90 -n {count} --seed 1")
+      == CommandResult { exit_code: 0, stdout }
+
+    // A key's loop always starts from the same edge, so the same loop is the same line of SVG.
+    expect Set.of(keys.flat_map(path => drawn_lines(path, "<polygon"))).size == count
+  })
+}
+
 test "a share that isn't a whole number from 1 to 100 saves nothing" with scenarios {
   with_tool(() => {
     result =
