@@ -4,7 +4,7 @@ import random
 import ./board { Board, Grid }
 import ./layout { Layout }
 import ./pages { Page }
-import ./puzzle { Puzzle }
+import ./puzzle { Outline, Puzzle }
 import ./solver { Clues, Level }
 
 // A smaller board may have no puzzle of some level, and a larger one's cells would print at under
@@ -71,9 +71,21 @@ pub TooFull is Shown {
   }
 }
 
+// What a batch with a share remembers of its puzzles, whether or not the share changed them.
+data Seen { clues: Set<Clues> = Set(), outlines: Set<Outline> = Set() }
+
+spec fn Seen.includes(self, earlier: Seen) -> Bool {
+  (every clues: Clues {
+    if earlier.clues.has(clues) { @clues.has(clues) }
+  })
+    and (every outline: Outline {
+      if earlier.outlines.has(outline) { @outlines.has(outline) }
+    })
+}
+
 // Makes the pages in order, and hands each one over as soon as it's ready.
 pub fn Batch.each_page<E>(self, handle: fn(Page) fails E) {
-  var sparse = Set<Clues>(), filled = Set<Clues>()
+  var sparse = Set<Clues>(), filled = Seen {}
   for number in 1..=@page_count() { handle(@page(number, edit sparse, edit filled)) }
 }
 
@@ -89,7 +101,7 @@ spec fn shows(puzzle: Puzzle, share: Int) -> Bool {
 
 // Makes the puzzles of one page. Pages and puzzles are both numbered from 1. The sparse puzzles
 // have a memory of their own, so that they're the same with any share or none.
-fn Batch.page(self, number: Int, edit sparse: Set<Clues>, edit filled: Set<Clues>) -> Page {
+fn Batch.page(self, number: Int, edit sparse: Set<Clues>, edit filled: Seen) -> Page {
   require 1 <= number <= @page_count()
 
   // Every puzzle shows at least the share of numbers that was asked for.
@@ -108,8 +120,16 @@ fn Batch.page(self, number: Int, edit sparse: Set<Clues>, edit filled: Set<Clues
       if @share is none {
         not (old sparse).has(puzzle.clues) and sparse.has(puzzle.clues)
       } else {
-        not (old filled).has(puzzle.clues) and filled.has(puzzle.clues)
+        not (old filled).clues.has(puzzle.clues) and filled.clues.has(puzzle.clues)
       }
+    }
+  }
+
+  // Only a puzzle that the share left alone may have the loop of an earlier page's.
+  claim if succeeds and @share is not none {
+    every puzzle in result.puzzles {
+      filled.outlines.has(puzzle.outline())
+        and (sparse.has(puzzle.clues) or not (old filled).outlines.has(puzzle.outline()))
     }
   }
 
@@ -117,9 +137,7 @@ fn Batch.page(self, number: Int, edit sparse: Set<Clues>, edit filled: Set<Clues
     if (old sparse).has(clues) { sparse.has(clues) }
   }
 
-  claim every clues: Clues {
-    if (old filled).has(clues) { filled.has(clues) }
-  }
+  claim filled.includes(old filled)
 
   page = @sparse_page(number, edit sparse)
   if @share is some(share) { @filled_page(page, share, edit filled) } else { page }
@@ -169,7 +187,7 @@ fn Batch.sparse_page(self, number: Int, edit used: Set<Clues>) -> Page {
   Page { number, first_number: earlier + 1, layout, puzzles, seed: @seed }
 }
 
-fn Batch.filled_page(self, sparse: Page, share: Percent, edit used: Set<Clues>) -> Page {
+fn Batch.filled_page(self, sparse: Page, share: Percent, edit seen: Seen) -> Page {
   claim if succeeds {
     result.first_number == sparse.first_number and result.puzzles.size == sparse.puzzles.size
   }
@@ -184,21 +202,36 @@ fn Batch.filled_page(self, sparse: Page, share: Percent, edit used: Set<Clues>) 
   // Nor do they make a puzzle come twice, on this page or on a later one.
   claim if succeeds { result.puzzles.all_distinct(puzzle => puzzle.clues) }
   claim if succeeds {
-    every puzzle in result.puzzles { not (old used).has(puzzle.clues) and used.has(puzzle.clues) }
+    every puzzle in result.puzzles {
+      not (old seen).clues.has(puzzle.clues)
+        and seen.clues.has(puzzle.clues)
+        and seen.outlines.has(puzzle.outline())
+    }
   }
 
-  claim every clues: Clues {
-    if (old used).has(clues) { used.has(clues) }
+  // One that was added to or replaced never has the loop of an earlier puzzle, on any page.
+  claim if succeeds {
+    every index, puzzle in result.puzzles {
+      if puzzle != sparse.puzzles[index] {
+        not (old seen).outlines.has(puzzle.outline())
+          and every earlier in 0..index { result.puzzles[earlier].outline() != puzzle.outline() }
+      }
+    }
   }
+
+  claim seen.includes(old seen)
 
   var puzzles = List<Puzzle>()
   for index, draft in sparse.puzzles {
     invariant puzzles.size == index
-    invariant every puzzle in puzzles { used.has(puzzle.clues) }
+    invariant every puzzle in puzzles {
+      seen.clues.has(puzzle.clues) and seen.outlines.has(puzzle.outline())
+    }
 
     count = (share * draft.board.cells.size).ceil_div(100)
-    puzzle = @filled_puzzle(sparse.first_number + index, draft, count, used)
-    used.add(puzzle.clues)
+    puzzle = @filled_puzzle(sparse.first_number + index, draft, count, seen)
+    seen.clues.add(puzzle.clues)
+    seen.outlines.add(puzzle.outline())
     puzzles.push(puzzle)
   }
 
@@ -207,29 +240,31 @@ fn Batch.filled_page(self, sparse: Page, share: Percent, edit used: Set<Clues>) 
 
 // Keeps the sparse puzzle if it shows enough, or else adds to it. Where that would change its
 // grade, bunch the extra numbers or repeat a puzzle, another takes its place.
-fn Batch.filled_puzzle(self, number: Int, sparse: Puzzle, count: Int, used: Set<Clues>) -> Puzzle {
+fn Batch.filled_puzzle(self, number: Int, sparse: Puzzle, count: Int, seen: Seen) -> Puzzle {
   claim if succeeds {
-    result.grade == sparse.grade and result.board == sparse.board and not used.has(result.clues)
+    result.grade == sparse.grade
+      and result.board == sparse.board
+      and not seen.clues.has(result.clues)
   }
 
-  claim if sparse.number_count() >= count and not used.has(sparse.clues) {
+  claim if sparse.number_count() >= count and not seen.clues.has(sparse.clues) {
     succeeds and result == sparse
   } else {
-    fails or result.number_count() == count
+    fails or (result.number_count() == count and not seen.outlines.has(result.outline()))
   }
 
   // The sparse puzzles' streams count up from 0, so these count down.
   var rng = random.stream(@seed, -1 - stream_index(number, sparse.grade))
   if sparse.number_count() >= count {
-    if not used.has(sparse.clues) { return sparse }
+    if not seen.clues.has(sparse.clues) { return sparse }
   } else if sparse.filled_to(count, edit rng) is some(filled) {
-    if not used.has(filled.clues) and not filled.bunches_extras(sparse) { return filled }
+    if not seen.clues.has(filled.clues) and not filled.bunches_extras(sparse) { return filled }
   }
 
   var has_repeats = false
   for _ in 0..most_cells_tried / sparse.board.cells.size {
     puzzle = Puzzle.attempt_with(count, sparse.board, sparse.grade, edit rng) else continue
-    if not used.has(puzzle.clues) { return puzzle }
+    if not seen.clues.has(puzzle.clues) { return puzzle }
     has_repeats = true
   }
 

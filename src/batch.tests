@@ -87,6 +87,34 @@ test "with a share, each puzzle is new, keeps its grade, and is untouched or has
   expect all_puzzles(Batch { ..batch, share, count: 5 }) == puzzles[..5]
 }
 
+// At the lowest share some puzzles show enough. With no level, a twin may be of another level.
+test "a puzzle that the share changed has a new loop, and only a twin is passed over" (seed: Seed) {
+  set_time_limit(120s)
+  (grid, level, share) = each<(Grid, Level?, Percent)>(
+    (:honeycomb, none, 40),
+    (:honeycomb, :easy, 80),
+    (:square, :medium, 90),
+  )
+  batch = Batch { grid, size: BoardSize { columns: 4, rows: 4 }, level, count: 24, seed }
+  sparse = all_puzzles(batch)
+  puzzles = all_puzzles(Batch { ..batch, share })
+  for index, puzzle in puzzles {
+    earlier = puzzles[..index]
+    loops = earlier.map(it => it.fence.edges.sorted())
+    expect puzzle == sparse[index] or not loops.has(puzzle.fence.edges.sorted())
+
+    count = (share * puzzle.clues.size).ceil_div(100)
+    alone = batch.filled_puzzle(index + 1, sparse[index], count, Seen {})
+    is_repeat = if alone == sparse[index] {
+      earlier.any(it => it.clues == alone.clues)
+    } else {
+      loops.has(alone.fence.edges.sorted())
+    }
+
+    expect (puzzle == alone) == not is_repeat
+  }
+}
+
 test "an expert puzzle's extra numbers aren't bunched in one half" {
   set_time_limit(120s)
   batch = Batch { ..small_batch(24, :expert), size: BoardSize { columns: 6, rows: 6 } }
@@ -103,8 +131,10 @@ test "an expert puzzle's extra numbers aren't bunched in one half" {
 test "even a puzzle that shows enough is replaced if an earlier one was filled to the same numbers" {
   batch = smallest_batch(1, :hard)
   sparse = all_puzzles(batch)[0]
-  other = batch.filled_puzzle(1, sparse, sparse.number_count(), Set.of([sparse.clues]))
+  seen = Seen { clues: Set.of([sparse.clues]), outlines: Set.of([sparse.outline()]) }
+  other = batch.filled_puzzle(1, sparse, sparse.number_count(), seen)
   expect other.clues != sparse.clues and other.number_count() == sparse.number_count()
+  expect other.fence.edges.sorted() != sparse.fence.edges.sorted()
 }
 
 test "a size is one side or two, each from 4 to 30" {

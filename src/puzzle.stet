@@ -38,6 +38,17 @@ pub type Puzzle {
 
 pub fn Puzzle.number_count(self) -> Int { @clues.count(clue => clue is not none) }
 
+// For each edge of the board, whether it's on the loop. Unlike a Fence, this has no start or
+// direction, so two are equal just if they have the same edges.
+pub type Outline = List<Bool>
+
+pub fn Puzzle.outline(self) -> Outline {
+  claim result.size == @board.edges.size
+  claim every edge, is_fenced in result { is_fenced == @fence.edges.has(edge) }
+
+  List.filled_by(@board.edges.size, edge => @fence.edges.has(edge))
+}
+
 // Whether the solver decides every edge, and so finds just this fence.
 fn recovers(board: Board, fence: Fence, clues: Clues, level: Level) -> Bool {
   :solved(is_fenced) = solver.solve(board, clues, level) else return false
