@@ -58,7 +58,7 @@ pub RanOut is Shown {
 // The search gives up once its tries have covered this many cells, which takes some seconds.
 const most_cells_tried = 100_000
 
-// `has_repeats` says that puzzles were found, but the batch already had them.
+// `has_repeats` says that puzzles were found, but the batch already had their loops.
 pub data TooFull { number: Int, grade: Level, count: Int, has_repeats: Bool }
 
 pub TooFull is Shown {
@@ -73,6 +73,10 @@ pub TooFull is Shown {
 
 // What a batch with a share remembers of its puzzles, whether or not the share changed them.
 data Seen { clues: Set<Clues> = Set(), outlines: Set<Outline> = Set() }
+
+fn Seen.is_new(self, puzzle: Puzzle) -> Bool {
+  not @clues.has(puzzle.clues) and not @outlines.has(puzzle.outline())
+}
 
 spec fn Seen.includes(self, earlier: Seen) -> Bool {
   (every clues: Clues {
@@ -239,7 +243,7 @@ fn Batch.filled_page(self, sparse: Page, share: Percent, edit seen: Seen) -> Pag
 }
 
 // Keeps the sparse puzzle if it shows enough, or else adds to it. Where that would change its
-// grade, bunch the extra numbers or repeat a puzzle, another takes its place.
+// grade, bunch the extra numbers or repeat a loop, another takes its place.
 fn Batch.filled_puzzle(self, number: Int, sparse: Puzzle, count: Int, seen: Seen) -> Puzzle {
   claim if succeeds {
     result.grade == sparse.grade
@@ -255,16 +259,19 @@ fn Batch.filled_puzzle(self, number: Int, sparse: Puzzle, count: Int, seen: Seen
 
   // The sparse puzzles' streams count up from 0, so these count down.
   var rng = random.stream(@seed, -1 - stream_index(number, sparse.grade))
+  var has_repeats = false
   if sparse.number_count() >= count {
     if not seen.clues.has(sparse.clues) { return sparse }
-  } else if sparse.filled_to(count, edit rng) is some(filled) {
-    if not seen.clues.has(filled.clues) and not filled.bunches_extras(sparse) { return filled }
+    has_repeats = true
+  } else if sparse.filled_to(count, edit rng) is some(filled)
+      and not filled.bunches_extras(sparse) {
+    if seen.is_new(filled) { return filled }
+    has_repeats = true
   }
 
-  var has_repeats = false
   for _ in 0..most_cells_tried / sparse.board.cells.size {
     puzzle = Puzzle.attempt_with(count, sparse.board, sparse.grade, edit rng) else continue
-    if not seen.clues.has(puzzle.clues) { return puzzle }
+    if seen.is_new(puzzle) { return puzzle }
     has_repeats = true
   }
 

@@ -1,3 +1,5 @@
+import ./model
+
 fn small_batch(count: Count, level: Level? = none, seed: Seed = 1) -> Batch {
   Batch { grid: :square, size: BoardSize { columns: 6, rows: 5 }, level, count, seed }
 }
@@ -135,6 +137,15 @@ test "even a puzzle that shows enough is replaced if an earlier one was filled t
   other = batch.filled_puzzle(1, sparse, sparse.number_count(), seen)
   expect other.clues != sparse.clues and other.number_count() == sparse.number_count()
   expect other.fence.edges.sorted() != sparse.fence.edges.sorted()
+}
+
+test "once every loop has been used, only a puzzle that shows enough is still made" {
+  set_time_limit(120s)
+  batch = smallest_batch(1, :easy)
+  sparse = all_puzzles(batch)[0]
+  seen = Seen { outlines: Set.of(model.all_outlines(sparse.board)) }
+  expect batch.filled_puzzle(1, sparse, sparse.number_count(), seen) == sparse
+  expect batch.filled_puzzle(1, sparse, 13, seen) fails TooFull { has_repeats: true, .. }
 }
 
 test "a size is one side or two, each from 4 to 30" {
