@@ -148,6 +148,10 @@ test "once every loop has been used, only a puzzle that shows enough is still ma
   expect batch.filled_puzzle(1, sparse, 13, seen) fails TooFull { has_repeats: true, .. }
 }
 
+test "whenever the search gives up, the message suggests another seed" (refusal: TooFull) {
+  expect "{refusal}".contains("another --seed")
+}
+
 test "a size is one side or two, each from 4 to 30" {
   expect BoardSize.read("7") == BoardSize { columns: 7, rows: 7 }
   expect BoardSize.read("30x4") == BoardSize { columns: 30, rows: 4 }

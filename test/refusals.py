@@ -18,3 +18,15 @@ assert made.returncode == 0 and made.stdout.splitlines() == [
     "square-9x9-medium-numbers100-count1-seed2-page001-keys.svg",
     "  No. 1: medium, 81 numbers in 81 cells",
 ]
+
+
+def check_advice(options):
+    """If some seeds give what was asked for, then each refusal suggests another, whatever it is."""
+    runs = [run(options, seed) for seed in range(1, 6)]
+    assert {result.returncode for result in runs} == {0, 1}, f"{options} doesn't depend on luck"
+    for result in runs:
+        assert result.returncode == 0 or "another --seed" in result.stderr, result.stderr
+
+
+check_advice("-g honeycomb -s 4 -l medium --numbers 100 -n 18")
+check_advice("-g honeycomb -s 4 -l hard --numbers 80 -n 1")
