@@ -64,9 +64,9 @@ pub data TooFull { number: Int, grade: Level, count: Int, has_repeats: Bool }
 pub TooFull is Shown {
   fn text(self) -> LogLine {
     if @has_repeats {
-      "ran out of new puzzles with {@count} numbers at No. {@number}; try a lower --numbers or a larger --size"
+      "ran out of new puzzles with {@count} numbers at No. {@number}; try a lower --numbers or a larger --size, though another --seed may work"
     } else {
-      "found no puzzle for No. {@number} that's still {@grade.name} with {@count} numbers; try a lower --numbers or an easier --level"
+      "found no puzzle for No. {@number} that's still {@grade.name} with {@count} numbers; try a lower --numbers or an easier --level, though another --seed may work"
     }
   }
 }

@@ -349,7 +349,7 @@ test "the help has --numbers" with scenarios {
 test "a share that's too much for the level says so, and exits with 1" with scenarios {
   set_time_limit(120s)
   with_tool(() => {
-    stderr = "oneloop: found no puzzle for No. 1 that's still expert with 16 numbers; try a lower --numbers or an easier --level\n"
+    stderr = "oneloop: found no puzzle for No. 1 that's still expert with 16 numbers; try a lower --numbers or an easier --level, though another --seed may work\n"
     expect run_command("a -s 4 -l expert --seed 1 --numbers 100")
       == CommandResult { exit_code: 1, stderr }
   })
@@ -361,7 +361,7 @@ test "a batch that runs out of full puzzles says so, and keeps its finished page
     result = run_command("a -g honeycomb -s 4 -l medium -n 30 --seed 1 --numbers 100")
     expect result.exit_code == 1
     expect result.stderr
-      == "oneloop: ran out of new puzzles with 14 numbers at No. 19; try a lower --numbers or a larger --size\n"
+      == "oneloop: ran out of new puzzles with 14 numbers at No. 19; try a lower --numbers or a larger --size, though another --seed may work\n"
 
     pages = result.stdout.lines().filter(line => line.ends_with(".svg"))
     expect pages.size == 6
