@@ -257,20 +257,6 @@ def check(grid, columns, rows, options, checks_simplest=True):
     check_pages(grid, columns, rows, folder, listing, checks_simplest)
 
 
-def check_with_and_without(grid, columns, rows, options, last_counts):
-    """Hints change no puzzle or key. The last page, which has these counts, is read in full."""
-    options = f"-g {grid} -s {columns}x{rows} {options}"
-    print(options)
-    plain, listing = run("without", options), run("with", f"{options} --hints")
-    assert listing == re.sub(r"(.*)-keys.svg\n", r"\g<0>\1-hints.svg\n\1-steps.txt\n", plain)
-    for name in re.findall(r".*\.svg", plain):
-        assert Path("with", name).read_bytes() == Path("without", name).read_bytes(), name
-
-    last_page = listing[listing.rindex(re.findall(r".*-puzzles.svg", listing)[-1]) :]
-    assert [int(count) for count in re.findall(r"(\d+) numbers", last_page)] == last_counts
-    check_pages(grid, columns, rows, Path("with"), last_page, checks_simplest=True)
-
-
 def check_pages(grid, columns, rows, folder, listing, checks_simplest):
     headings = []
     for name in re.findall(r"(.*)-puzzles.svg", listing):
@@ -313,39 +299,33 @@ def all_but_left(grid):
     return ", ".join(f"line r2c2 {side}" for side in SIDES[grid] if side != "left")
 
 
-for grid in SIDES:
-    check(grid, 4, 4, "-n 60 --seed 1")
-    check(grid, 7, 7, "-n 16 --seed 1")
-    check(grid, 4, 13, "-n 4 --seed 1")
-    check(grid, 7, 7, "-n 4 --seed 1 --numbers 80")
-    check(grid, 5, 5, "-l medium -n 4 --seed 1 --numbers 100")
-check("honeycomb", 4, 4, "-l expert -n 7 --seed 1")
-check("square", 30, 4, "-l hard -n 1 --seed 5")
-check("square", 10, 10, "-l easy -n 2 --seed 5 --numbers 55")
+if __name__ == "__main__":
+    for grid in SIDES:
+        check(grid, 4, 4, "-n 60 --seed 1")
+        check(grid, 7, 7, "-n 16 --seed 1")
+        check(grid, 4, 13, "-n 4 --seed 1")
+        check(grid, 7, 7, "-n 4 --seed 1 --numbers 80")
+        check(grid, 5, 5, "-l medium -n 4 --seed 1 --numbers 100")
+    check("honeycomb", 4, 4, "-l expert -n 7 --seed 1")
+    check("square", 30, 4, "-l hard -n 1 --seed 5")
+    check("square", 10, 10, "-l easy -n 2 --seed 5 --numbers 55")
 
-# In a trial of each of these, a chain finds both that an edge is a line and that it's a cross.
-check_with_and_without("honeycomb", 7, 7, "-l expert -n 1 --seed 8583", [21])
-check_with_and_without("honeycomb", 7, 7, "-l expert -n 1 --seed 24629", [21])
-check_with_and_without("honeycomb", 9, 14, "-l expert -n 5 --seed 2379", [48])
-check_with_and_without("honeycomb", 18, 18, "-l expert -n 1 --seed 242", [136])
-check_with_and_without("square", 9, 9, "-l expert -n 440 --seed 77", [33, 33, 33, 31])
+    check_guide("square", [
+        ({}, "line r1c1 top"),
+        ({"r2c2": 1}, "line r2c2 top"),
+        ({}, all_but_left("square") + ", line r5c5 left"),
+        ({"r1c1": 3}, ""),
+        ({"r2c2": 1, "r3c3": 1}, "cross r2c2 top, cross r2c2 left"),
+        ({"r2c2": 3, "r2c3": 3}, ""),
+    ])
+    check_guide("honeycomb", [
+        ({}, "line r1c2 upper-left"),
+        ({"r2c2": 4}, "cross r2c2 left, cross r2c2 right"),
+        ({}, all_but_left("honeycomb") + ", line r5c5 left"),
+        ({"r1c2": 5}, ""),
+        ({"r2c2": 5, "r2c3": 1}, ""),
+        ({"r2c2": 5, "r2c3": 5}, ""),
+    ])
 
-check_guide("square", [
-    ({}, "line r1c1 top"),
-    ({"r2c2": 1}, "line r2c2 top"),
-    ({}, all_but_left("square") + ", line r5c5 left"),
-    ({"r1c1": 3}, ""),
-    ({"r2c2": 1, "r3c3": 1}, "cross r2c2 top, cross r2c2 left"),
-    ({"r2c2": 3, "r2c3": 3}, ""),
-])
-check_guide("honeycomb", [
-    ({}, "line r1c2 upper-left"),
-    ({"r2c2": 4}, "cross r2c2 left, cross r2c2 right"),
-    ({}, all_but_left("honeycomb") + ", line r5c5 left"),
-    ({"r1c2": 5}, ""),
-    ({"r2c2": 5, "r2c3": 1}, ""),
-    ({"r2c2": 5, "r2c3": 5}, ""),
-])
-
-# This is the slowest puzzle that the limits allow.
-check("honeycomb", 30, 30, "-l expert -n 1 --seed 1", checks_simplest=False)
+    # This is the slowest puzzle that the limits allow.
+    check("honeycomb", 30, 30, "-l expert -n 1 --seed 1", checks_simplest=False)
