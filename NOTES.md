@@ -1,7 +1,9 @@
 # Notes
 
 ## Open questions about the spec
-None.
+- Is it all right that `-g honeycomb -s 4 -l hard -n 16690 --seed 1 --numbers 45` runs out at
+  No. 2,507? It's the owner's example of a puzzle that shows enough being replaced, at No. 16,690.
+  But rule 12 must hold, and the search finds no new loop long before that.
 
 ## Rules that must always hold
 1. The answer is one closed loop that never branches or touches itself.
@@ -16,6 +18,11 @@ None.
 9. The steps finish every puzzle, deciding each edge once, with nothing beyond its grade.
 10. The map matches the steps, and never shows the answer.
 11. Every puzzle shows at least the share of numbers that I asked for.
+12. A puzzle that `--numbers` changed never repeats an earlier puzzle's loop, and still has its level
+    and its count of numbers.
+13. Any batch that I can make without `--hints`, I can make with it, and its steps finish the very
+    same puzzles.
+14. Without `--numbers`, a seed always gives the same puzzles and keys.
 
 ## Other rules
 - A grade is the lowest of four levels whose deductions decide every edge.
@@ -25,8 +32,9 @@ None.
   useful edges may find a shorter way, so a puzzle can feel easier than its grade.
 - A mirror image may grade differently, since the order of equally near edges can decide whether a
   trial fits its length.
-- Two puzzles are the same if they have the same numbers in the same cells. So a mirror image or a
-  shared loop isn't a repeat. Batches aren't compared.
+- Two puzzles are the same if they have the same numbers in the same cells. One that `--numbers`
+  adds to or puts in another's place is also a repeat if an earlier puzzle, of any level, has a loop
+  of the same edges. A mirror image is new. Batches aren't compared.
 - A side is 4 to 30 cells, so that every level has puzzles, and a board fits one page with cells of
   at least 6 mm.
 - Each number is tried for removal once, in a random order, at every level. So an easy puzzle has
@@ -36,11 +44,14 @@ None.
 - Extra numbers are spread over the board, and any that would change the grade is passed over. Of
   four or more, no half of the board gets over three quarters.
 - If a puzzle can't take enough numbers in that way, or repeats an earlier one, a newly drawn one
-  takes its place. Above 75%, its few empty cells lie in one patch of the board.
-- Rule 7 comes first, so even a puzzle that shows enough is replaced if an earlier one was filled to
-  the very same numbers. That's never been seen in a real batch.
-- The search for it stops after 100,000 tries divided by the board's cells, and so does the batch.
-  So a share may be refused although some rare puzzle has it.
+  takes its place. The rule on halves doesn't apply to that one. Above 75%, its few empty cells lie
+  in one patch of the board.
+- A puzzle that shows enough may share an earlier one's loop. But rule 7 comes first, so it's
+  replaced if an earlier one has the very same numbers.
+- The search for a replacement stops after 100,000 tries divided by the board's cells, and so does
+  the batch. It says that it ran out if it found only repeats, and otherwise that it found no puzzle.
+  Another seed may still find one, and both messages say so.
+- A high share with no `--level` may save nothing, as the first page includes an expert puzzle.
 - Every second row of a honeycomb is one cell shorter, and its edges are drawn as faint guides.
 - A page holds up to six puzzles, as long as their cells stay at least 8 mm wide. Its page of keys
   and its map have the same layout.
@@ -66,6 +77,9 @@ None.
   would be left out of the loop.
 - A `what if` shows only the edges that its contradiction needs, out of a trial that the grade
   allows. Short ones come first. As a trial may pass its length by a few edges, so may a `what if`.
+- An expert puzzle's hints may have only short `what if` steps, more often with `--numbers`.
+- In a `what if`, a `chain` may find that an edge is both a line and a cross. It gives just one of
+  those, and later steps reach the contradiction.
 - The map's step numbers look unlike the puzzle's, even in gray, and overlap nothing. Up to 10x10,
   their font size is at least 2 mm.
 - A map has faint guides on squares too. A honeycomb's column labels are over its long rows' cells.

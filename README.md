@@ -34,15 +34,20 @@ of a hard or an expert puzzle may grade differently.
 ## More numbers
 A puzzle usually shows a number in under half of its cells. With `--numbers PERCENT`, from 1 to 100,
 it shows one in at least that share, so `--numbers 60` asks for 30 of a 7x7's 49. A puzzle that
-already shows enough is left as it is, unless it would then repeat an earlier one. Any other gets
-exactly that many. The extra ones are spread over the board, but on a nearly full hard or expert
-puzzle, the cells that stay empty often lie close together.
+already shows enough is left as it is, unless an earlier one has the very same numbers. Any other
+gets exactly that many, and never has the same loop as an earlier puzzle of its batch. Of four or
+more extra numbers, no half of the board gets over three quarters.
 
 A puzzle always keeps the level that you asked for. More numbers tend to make it easier, so one that
-can't take enough is replaced by another. If none is found after some seconds, the command says so,
-exits with 1 and keeps its finished pages. On a 7x7, easy and medium reach 100%, hard about 90% and
-expert about 85%. Without `--level`, the batch includes expert puzzles. Easy reaches 100% on any
-board, though the smallest have only so many different full puzzles.
+can't take enough is replaced by another, and so is one that would repeat a loop. The rule on halves
+doesn't apply to a replacement, so on a nearly full hard or expert puzzle, the cells that stay empty
+often lie close together.
+
+If no replacement is found after some seconds, the command says so, exits with 1 and keeps its
+finished pages. Near a level's limit that's luck, and another `--seed` may work. On a 7x7, easy and
+medium reach 100%, hard about 90% and expert about 85%. Without `--level`, the batch includes expert
+puzzles, so a high share may save nothing. Easy reaches 100% on any board, though the smallest have
+only so many different loops.
 
 ## Hints
 With `--hints`, each page gets two more files, which adds about 2 seconds to the slowest puzzle.
@@ -66,6 +71,9 @@ Each step is of the first kind in this table that decides anything.
 | `chain` | medium | Corners carried on from one or more numbers, none of which it can do without. |
 | `what if` | hard | One supposed edge. Indented steps lead to a contradiction, by just the edges that it needs. |
 
+A `what if` leaves out the edges that lead nowhere, so an expert puzzle's hints may have only short
+ones, more often with `--numbers`.
+
 ## How sure it is
 **Proved,** at every size and level:
 - There's only one answer. Any loop that fits a puzzle's numbers has exactly the edges of its key.
@@ -74,6 +82,7 @@ Each step is of the first kind in this table that decides anything.
 - Every number equals the count of its cell's sides that are on the loop.
 - The code that draws a key's loop never runs for a page of puzzles or of hints.
 - The step number that's worked out for each edge of a map is that of a step which decides the edge.
+- No step decides an edge twice, or one that's already decided, even inside a `what if`.
 
 **Checked on every puzzle as it's made,** with a proof that no puzzle skips the check:
 - The answer is one closed loop that meets no dot twice, so each dot has two lines or none.
@@ -85,6 +94,8 @@ Each step is of the first kind in this table that decides anything.
   made with those extra numbers in place.
 - No other puzzle on its page has the same numbers in the same cells. It's also checked against a
   list of the earlier pages' puzzles, but passing that list from page to page is only tested.
+- If `--numbers` added to it or put it in another's place, no earlier puzzle on its page has the
+  same loop. It's checked against the earlier pages' loops in the same way.
 - With `--hints`, its steps decide every edge exactly once, as in the key. No numbered step is of a
   kind beyond its grade, and no `what if` has another inside it.
 
@@ -102,12 +113,13 @@ the program finishes, or that it makes as many puzzles as you asked for.
 - That `--numbers` leaves alone a puzzle that shows enough, gives any other exactly the count that
   was asked for, and spreads the extra ones. The spread isn't tested on a puzzle that replaces
   another, and how high a share each level reaches was only measured.
+- That a puzzle with a new loop isn't taken for a repeat, and that a refusal suggests another seed.
 - That the pages show each puzzle and its key faithfully, with the columns and rows that you asked
   for, that a puzzle's page doesn't show its answer, and that the printed list matches the pages.
   Answers are counted afresh from pages of 6x6, 7x7, 8x11, 4x30 and 30x4.
 - That each step follows by its kind from the earlier steps and just the numbers that it names, that
   no simpler kind decides anything, and that no `chain` has a spare number and no `what if` a spare
-  edge. A separate, slow model reads the saved steps of about 190 puzzles for this. On a 30x30 it
+  edge. A separate, slow model reads the saved steps of about 200 puzzles for this. On a 30x30 it
   doesn't look for simpler kinds, or for what's spare.
 - That a `what if` is no more than 6 edges beyond its grade's 8 or 32, and that steps are always
   found. If they failed their check, the command would stop before it saved that page.
