@@ -18,11 +18,10 @@
 9. The steps finish every puzzle, deciding each edge once, with nothing beyond its grade.
 10. The map matches the steps, and never shows the answer.
 11. Every puzzle shows at least the share of numbers that I asked for.
-12. A puzzle that `--numbers` changed never repeats an earlier puzzle's loop, and still has its level
-    and its count of numbers.
+12. A puzzle that `--numbers` changed never repeats an earlier puzzle's loop, and still has its
+    level and its count of numbers.
 13. Any batch that I can make without `--hints`, I can make with it, and its steps finish the very
     same puzzles.
-14. Without `--numbers`, a seed always gives the same puzzles and keys.
 
 ## Other rules
 - A grade is the lowest of four levels whose deductions decide every edge.
@@ -49,8 +48,8 @@
 - A puzzle that shows enough may share an earlier one's loop. But rule 7 comes first, so it's
   replaced if an earlier one has the very same numbers.
 - The search for a replacement stops after 100,000 tries divided by the board's cells, and so does
-  the batch. It says that it ran out if it found only repeats, and otherwise that it found no puzzle.
-  Another seed may still find one, and both messages say so.
+  the batch. It says that it ran out if it found only repeats, and otherwise that it found no
+  puzzle. Another seed may still find one, and both messages say so.
 - A high share with no `--level` may save nothing, as the first page includes an expert puzzle.
 - Every second row of a honeycomb is one cell shorter, and its edges are drawn as faint guides.
 - A page holds up to six puzzles, as long as their cells stay at least 8 mm wide. Its page of keys
