@@ -1,9 +1,19 @@
 // These tests run the real main on a simulated machine.
+import codec
+import sha256
 import server/scenarios { CommandResult, main_host, read_file, run_command }
+import ./listing { listed_files, listing }
 import ./sheet { StepKind }
 
 fn with_tool(scene: fn()) {
   scenarios.run(main, autostart: false, files: [("taken", "")], scene)
+}
+
+fn saved(name: Str) -> Text { read_file("a/{name}") else panic("a listed file is missing") }
+
+// Stands for every byte of the files that a run listed.
+fn digest(stdout: Str) -> Text {
+  codec.hex(sha256.sha256(listed_files(stdout).map(name => saved(name)).join(""))[..8])
 }
 
 test "it saves a page of puzzles and a page of keys, and lists them" with scenarios {
@@ -44,10 +54,47 @@ test "each run is new, and the seed in its file names repeats it" with scenarios
   })
 }
 
+// If a change is meant to alter the puzzles or the pages, look at them and then update the digests.
+test "a seed still gives the same pages, byte for byte" with scenarios {
+  set_time_limit(120s)
+  (options, stdout, expected) = each(
+    (
+      "--size 18x10 --count 3 --seed 4 --numbers 50 --hints",
+      listing("square-18x10-mixed-numbers50-count3-seed4", 180, [[90, 90], [90]], has_hints: true),
+      "37e57ee67b61d840",
+    ),
+    (
+      "--grid honeycomb --size 4x30 --level medium --count 1 --seed 9223372036854775807",
+      listing("honeycomb-4x30-medium-count1-seed9223372036854775807", 105, [[50]]),
+      "13a1ef0d58e56889",
+    ),
+  )
+  with_tool(() => {
+    expect run_command("a {options}") == CommandResult { exit_code: 0, stdout }
+    expect digest(stdout) == expected
+  })
+}
+
+test "a shorter batch has a longer one's first puzzles, and leaves its files alone" with scenarios {
+  longer = listing("honeycomb-5x6-mixed-count7-seed0", 27, [[17, 9, 13, 11, 14, 13], [14]])
+  shorter = listing("honeycomb-5x6-mixed-count2-seed0", 27, [[17, 9]])
+  with_tool(() => {
+    for (count, stdout) in [(7, longer), (2, shorter)] {
+      expect run_command("a --grid honeycomb --size 5x6 --count {count} --seed 0")
+        == CommandResult { exit_code: 0, stdout }
+    }
+
+    expect digest(longer) == "28423bc9f701ae29" and digest(shorter) == "fe2a78e89a2e2093"
+    (all, first) = (listed_files(longer)[0], listed_files(shorter)[0])
+    expect drawn_lines("a/{first}", numbers_tag) == drawn_lines("a/{all}", numbers_tag)[..2]
+  })
+}
+
 test "a wrong option exits with 2, and says which" with scenarios {
   (option, value) = each(
     ("--size", "3"),
     ("--size", "31x5"),
+    ("--size", "7x31"),
     ("--count", "0"),
     ("--seed", "-1"),
     ("--level", "fiendish"),
@@ -81,11 +128,10 @@ test "a disk that fills up leaves no puzzle without its key" with scenarios {
 
 test "the pages that it listed survive a power cut" with scenarios {
   with_tool(() => {
-    listing = run_command("a -s 4 --seed 1").stdout
-    paths = listing.lines()[..2].map(name => "a/{name}")
-    saved = paths.map(path => read_file(path))
+    paths = listed_files(run_command("a -s 4 --seed 1").stdout).map(name => "a/{name}")
+    before = paths.map(path => read_file(path))
     main_host().power_loss()
-    expect not saved.has(none) and paths.map(path => read_file(path)) == saved
+    expect not before.has(none) and paths.map(path => read_file(path)) == before
   })
 }
 
@@ -221,12 +267,12 @@ test "a disk that fills up leaves no puzzle without its hints" with scenarios {
   with_tool(() => {
     main_host().edit_disk(disk => { disk.free_bytes = 2000 * each(0..12) })
     result = run_command("a -s 4 -n 1 --seed 1 --hints")
-    saved = ["keys.svg", "hints.svg", "steps.txt", "puzzles.svg"].map(ending => {
+    is_saved = ["keys.svg", "hints.svg", "steps.txt", "puzzles.svg"].map(ending => {
       read_file("a/square-4x4-mixed-count1-seed1-page001-{ending}") is not none
     })
 
-    expect saved.reversed().is_sorted()
-    expect result.exit_code == if saved[3] { 0 } else { 1 }
+    expect is_saved.reversed().is_sorted()
+    expect result.exit_code == if is_saved[3] { 0 } else { 1 }
   })
 }
 
@@ -348,9 +394,13 @@ test "the help has --numbers" with scenarios {
 
 test "a share that's too much for the level says so, and exits with 1" with scenarios {
   set_time_limit(120s)
+  (options, puzzle) = each(
+    ("-s 4 -l expert", "No. 1 that's still expert with 16 numbers"),
+    ("", "No. 3 that's still hard with 49 numbers"),
+  )
   with_tool(() => {
-    stderr = "oneloop: found no puzzle for No. 1 that's still expert with 16 numbers; try a lower --numbers or an easier --level, though another --seed may work\n"
-    expect run_command("a -s 4 -l expert --seed 1 --numbers 100")
+    stderr = "oneloop: found no puzzle for {puzzle}; try a lower --numbers or an easier --level, though another --seed may work\n"
+    expect run_command("a --seed 1 --numbers 100 {options}")
       == CommandResult { exit_code: 1, stderr }
   })
 }
@@ -363,8 +413,11 @@ test "a batch that runs out of full puzzles says so, and keeps its finished page
     expect result.stderr
       == "oneloop: ran out of new puzzles with 14 numbers at No. 19; try a lower --numbers or a larger --size, though another --seed may work\n"
 
-    pages = result.stdout.lines().filter(line => line.ends_with(".svg"))
-    expect pages.size == 6
+    batch = "honeycomb-4x4-medium-numbers100-count30-seed1"
+    expect result.stdout == listing(batch, 14, List.filled(3, List.filled(6, 14)))
+    expect digest(result.stdout) == "588f18243e6c895c"
+
+    pages = listed_files(result.stdout)
     expect Set.of(pages.flat_map(name => drawn_lines("a/{name}", numbers_tag))).size == 18
   })
 }
