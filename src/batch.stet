@@ -2,35 +2,15 @@
 import parallel
 import random
 import ./board { Board, Grid }
+import ./board_size { BoardSize }
 import ./layout { Layout }
 import ./pages { Page }
 import ./puzzle { Outline, Puzzle }
 import ./solver { Clues, Level }
 
-// A smaller board may have no puzzle of some level, and a larger one's cells would print at under
-// 6 mm.
-pub type Side = Int where 4 <= it <= 30
-
 pub type Count = Int where it >= 1, "must be at least 1"
 pub type Seed = Int where it >= 0, "can't be negative"
 pub type Percent = Int where 1 <= it <= 100
-
-pub data BoardSize { columns: Side, rows: Side }
-
-pub BoardSize is Shown {
-  fn text(self) -> Text { "{@columns}x{@rows}" }
-}
-
-pub BoardSize is FromText {
-  misfit = "must be like 7 or 10x8, with each side from 4 to 30"
-
-  fn read(text: Str) -> BoardSize? {
-    (columns, rows) = text.cut('x')
-    BoardSize { columns: try parse_side(columns), rows: try parse_side(rows else columns) }
-  }
-}
-
-fn parse_side(digits: Str) -> Side? { Side.of(try digits.parse_digits(10)) }
 
 // With no level, the puzzles take the levels in turn. `share` is the least share of each puzzle's
 // cells that must show a number.

@@ -151,10 +151,3 @@ test "once every loop has been used, only a puzzle that shows enough is still ma
 test "whenever the search gives up, the message suggests another seed" (refusal: TooFull) {
   expect "{refusal}".contains("another --seed")
 }
-
-test "a size is one side or two, each from 4 to 30" {
-  expect BoardSize.read("7") == BoardSize { columns: 7, rows: 7 }
-  expect BoardSize.read("30x4") == BoardSize { columns: 30, rows: 4 }
-  expect BoardSize.read(each("", "x", "7x", "x7", "3", "31", "7x3", "7x7x7", "-7", "7.5")) is none
-  expect BoardSize.read("99999999999999999999999") is none
-}

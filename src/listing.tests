@@ -30,8 +30,7 @@ fn grade(batch: Str, number: Int) -> Text {
 
 // Returns the names of the files that were printed, or just those with this ending.
 pub fn listed_files(stdout: Str, ending: Str = "") -> List<Text> {
-  stdout
-    .lines()
+  stdout.lines()
     .filter(line => not line.starts_with(" ") and line.ends_with(ending))
     .map(name => "{name}")
 }

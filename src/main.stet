@@ -1,8 +1,9 @@
 import cli
 import io
 import parallel
-import ./batch { Batch, BoardSize, Count, Percent, Seed }
+import ./batch { Batch, Count, Percent, Seed }
 import ./board { Grid }
+import ./board_size { BoardSize }
 import ./pages { Page }
 import ./solver { Level }
 import ./walkthrough { Walkthrough }
