@@ -6,6 +6,7 @@ import ./board_size { BoardSize }
 import ./layout { Layout }
 import ./pages { Page }
 import ./puzzle { Outline, Puzzle }
+import ./refusal { Refusal }
 import ./solver { Clues, Level }
 
 pub type Count = Int where it >= 1, "must be at least 1"
@@ -26,30 +27,9 @@ pub data Batch {
 // A small board has only so many puzzles. After this many repeats in a row, few are left.
 const most_repeats = 100
 
-pub data RanOut { number: Int }
-
-pub RanOut is Shown {
-  fn text(self) -> LogLine {
-    "ran out of new puzzles at No. {@number}; try a larger --size"
-  }
-}
-
 // More numbers make a puzzle easier, so a level may have no puzzle with the share that's asked for.
 // The search gives up once its tries have covered this many cells, which takes some seconds.
 const most_cells_tried = 100_000
-
-// `has_repeats` says that puzzles were found, but the batch already had their loops.
-pub data TooFull { number: Int, grade: Level, count: Int, has_repeats: Bool }
-
-pub TooFull is Shown {
-  fn text(self) -> LogLine {
-    if @has_repeats {
-      "ran out of new puzzles with {@count} numbers at No. {@number}; try a lower --numbers or a larger --size, though another --seed may work"
-    } else {
-      "found no puzzle for No. {@number} that's still {@grade.name} with {@count} numbers; try a lower --numbers or an easier --level, though another --seed may work"
-    }
-  }
-}
 
 // What a batch with a share remembers of its puzzles, whether or not the share changed them.
 data Seen { clues: Set<Clues> = Set(), outlines: Set<Outline> = Set() }
@@ -161,7 +141,7 @@ fn Batch.sparse_page(self, number: Int, edit used: Set<Clues>) -> Page {
     puzzle = if draft is some(drafted) and not used.has(drafted.clues) {
       drafted
     } else {
-      @puzzle(earlier + index + 1, used) else fail RanOut { number: earlier + index + 1 }
+      @puzzle(earlier + index + 1, used) else fail Refusal.out_of_puzzles(earlier + index + 1)
     }
 
     used.add(puzzle.clues)
@@ -255,7 +235,8 @@ fn Batch.filled_puzzle(self, number: Int, sparse: Puzzle, count: Int, seen: Seen
     has_repeats = true
   }
 
-  fail TooFull { number, grade: sparse.grade, count, has_repeats }
+  if has_repeats { fail Refusal.out_of_loops(number, count) }
+  fail Refusal.too_full(number, count, sparse.grade)
 }
 
 // The name has all that decides a page's contents. So batches can share a folder, and one never

@@ -61,7 +61,7 @@ test "a batch gives up after 100 repeats in a row, and no sooner" {
     used.add((batch.puzzle(3, used) else panic("it gave up early")).clues)
   }
 
-  expect batch.sparse_page(1, edit used) fails RanOut { number: 3 }
+  expect batch.sparse_page(1, edit used) fails :out_of_puzzles(3)
 }
 
 test "with a share, each puzzle is new, keeps its grade, and is untouched or has the exact count" {
@@ -145,9 +145,5 @@ test "once every loop has been used, only a puzzle that shows enough is still ma
   sparse = all_puzzles(batch)[0]
   seen = Seen { outlines: Set.of(model.all_outlines(sparse.board)) }
   expect batch.filled_puzzle(1, sparse, sparse.number_count(), seen) == sparse
-  expect batch.filled_puzzle(1, sparse, 13, seen) fails TooFull { has_repeats: true, .. }
-}
-
-test "whenever the search gives up, the message suggests another seed" (refusal: TooFull) {
-  expect "{refusal}".contains("another --seed")
+  expect batch.filled_puzzle(1, sparse, 13, seen) fails :out_of_loops(1, 13)
 }
