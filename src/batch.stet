@@ -4,10 +4,11 @@ import random
 import ./board { Board, Grid }
 import ./board_size { BoardSize }
 import ./layout { Layout }
+import ./memory { Memory }
 import ./pages { Page }
-import ./puzzle { Outline, Puzzle }
+import ./puzzle { Puzzle }
 import ./refusal { Refusal }
-import ./solver { Clues, Level }
+import ./solver { Level }
 
 pub type Count = Int where it >= 1, "must be at least 1"
 pub type Seed = Int where it >= 0, "can't be negative"
@@ -31,26 +32,10 @@ const most_repeats = 100
 // The search gives up once its tries have covered this many cells, which takes some seconds.
 const most_cells_tried = 100_000
 
-// What a batch with a share remembers of its puzzles, whether or not the share changed them.
-data Seen { clues: Set<Clues> = Set(), outlines: Set<Outline> = Set() }
-
-fn Seen.is_new(self, puzzle: Puzzle) -> Bool {
-  not @clues.has(puzzle.clues) and not @outlines.has(puzzle.outline())
-}
-
-spec fn Seen.includes(self, earlier: Seen) -> Bool {
-  (every clues: Clues {
-    if earlier.clues.has(clues) { @clues.has(clues) }
-  })
-    and (every outline: Outline {
-      if earlier.outlines.has(outline) { @outlines.has(outline) }
-    })
-}
-
 // Makes the pages in order, and hands each one over as soon as it's ready.
 pub fn Batch.each_page<E>(self, handle: fn(Page) fails E) {
-  var sparse = Set<Clues>(), filled = Seen {}
-  for number in 1..=@page_count() { handle(@page(number, edit sparse, edit filled)) }
+  var memory = Memory {}
+  for number in 1..=@page_count() { handle(@page(number, edit memory)) }
 }
 
 fn Batch.page_count(self) -> Int { @count.ceil_div(@layout().capacity()) }
@@ -63,9 +48,8 @@ spec fn shows(puzzle: Puzzle, share: Int) -> Bool {
   100 * puzzle.clues.count(clue => clue is not none) >= share * puzzle.board.cells.size
 }
 
-// Makes the puzzles of one page. Pages and puzzles are both numbered from 1. The sparse puzzles
-// have a memory of their own, so that they're the same with any share or none.
-fn Batch.page(self, number: Int, edit sparse: Set<Clues>, edit filled: Seen) -> Page {
+// Makes the puzzles of one page. Pages and puzzles are both numbered from 1.
+fn Batch.page(self, number: Int, edit memory: Memory) -> Page {
   require 1 <= number <= @page_count()
 
   // Every puzzle shows at least the share of numbers that was asked for.
@@ -82,9 +66,9 @@ fn Batch.page(self, number: Int, edit sparse: Set<Clues>, edit filled: Seen) -> 
   claim if succeeds {
     every puzzle in result.puzzles {
       if @share is none {
-        not (old sparse).has(puzzle.clues) and sparse.has(puzzle.clues)
+        not (old memory).sparse_clues.has(puzzle.clues) and memory.sparse_clues.has(puzzle.clues)
       } else {
-        not (old filled).clues.has(puzzle.clues) and filled.clues.has(puzzle.clues)
+        not (old memory).filled_clues.has(puzzle.clues) and memory.filled_clues.has(puzzle.clues)
       }
     }
   }
@@ -92,23 +76,20 @@ fn Batch.page(self, number: Int, edit sparse: Set<Clues>, edit filled: Seen) -> 
   // Only a puzzle that the share left alone may have the loop of an earlier page's.
   claim if succeeds and @share is not none {
     every puzzle in result.puzzles {
-      filled.outlines.has(puzzle.outline())
-        and (sparse.has(puzzle.clues) or not (old filled).outlines.has(puzzle.outline()))
+      memory.filled_outlines.has(puzzle.outline())
+        and (memory.sparse_clues.has(puzzle.clues)
+          or not (old memory).filled_outlines.has(puzzle.outline()))
     }
   }
 
-  claim every clues: Clues {
-    if (old sparse).has(clues) { sparse.has(clues) }
-  }
+  claim memory.includes(old memory)
 
-  claim filled.includes(old filled)
-
-  page = @sparse_page(number, edit sparse)
-  if @share is some(share) { @filled_page(page, share, edit filled) } else { page }
+  page = @sparse_page(number, edit memory)
+  if @share is some(share) { @filled_page(page, share, edit memory) } else { page }
 }
 
 // Makes a page as it would be with no share of numbers.
-fn Batch.sparse_page(self, number: Int, edit used: Set<Clues>) -> Page {
+fn Batch.sparse_page(self, number: Int, edit memory: Memory) -> Page {
   require 1 <= number <= @page_count()
 
   // Each puzzle has the grade that was asked for.
@@ -119,47 +100,49 @@ fn Batch.sparse_page(self, number: Int, edit used: Set<Clues>) -> Page {
   // No puzzle comes twice, on this page or on a later one.
   claim if succeeds { result.puzzles.all_distinct(puzzle => puzzle.clues) }
   claim if succeeds {
-    every puzzle in result.puzzles { not (old used).has(puzzle.clues) and used.has(puzzle.clues) }
+    every puzzle in result.puzzles {
+      not (old memory).sparse_clues.has(puzzle.clues) and memory.sparse_clues.has(puzzle.clues)
+    }
   }
 
-  claim every clues: Clues {
-    if (old used).has(clues) { used.has(clues) }
-  }
+  claim memory.includes(old memory)
+  claim identical(memory, Memory { ..old memory, sparse_clues: memory.sparse_clues })
 
   layout = @layout()
   earlier = (number - 1) * layout.capacity()
   on_page = min(layout.capacity(), @count - earlier)
-  drafts = parallel.filled_by(on_page, index => @puzzle(earlier + index + 1, used))
+  drafts = parallel.filled_by(on_page, index => @sparse_puzzle(earlier + index + 1, memory))
 
   // The drafts were made side by side, so one may still repeat another.
   var puzzles = List<Puzzle>()
   for index, draft in drafts {
     invariant puzzles.size == index
     invariant puzzles.all_distinct(puzzle => puzzle.clues)
-    invariant every puzzle in puzzles { used.has(puzzle.clues) }
+    invariant every puzzle in puzzles { memory.sparse_clues.has(puzzle.clues) }
 
-    puzzle = if draft is some(drafted) and not used.has(drafted.clues) {
+    puzzle = if draft is some(drafted) and not memory.sparse_clues.has(drafted.clues) {
       drafted
     } else {
-      @puzzle(earlier + index + 1, used) else fail Refusal.out_of_puzzles(earlier + index + 1)
+      @sparse_puzzle(earlier + index + 1, memory)
+        else fail Refusal.out_of_puzzles(earlier + index + 1)
     }
 
-    used.add(puzzle.clues)
+    memory.sparse_clues.add(puzzle.clues)
     puzzles.push(puzzle)
   }
 
   Page { number, first_number: earlier + 1, layout, puzzles, seed: @seed }
 }
 
-fn Batch.filled_page(self, sparse: Page, share: Percent, edit seen: Seen) -> Page {
+fn Batch.filled_page(self, page: Page, share: Percent, edit memory: Memory) -> Page {
   claim if succeeds {
-    result.first_number == sparse.first_number and result.puzzles.size == sparse.puzzles.size
+    result.first_number == page.first_number and result.puzzles.size == page.puzzles.size
   }
 
   // More numbers never change a grade.
   claim if succeeds {
     every index, puzzle in result.puzzles {
-      shows(puzzle, share) and puzzle.grade == sparse.puzzles[index].grade
+      shows(puzzle, share) and puzzle.grade == page.puzzles[index].grade
     }
   }
 
@@ -167,71 +150,73 @@ fn Batch.filled_page(self, sparse: Page, share: Percent, edit seen: Seen) -> Pag
   claim if succeeds { result.puzzles.all_distinct(puzzle => puzzle.clues) }
   claim if succeeds {
     every puzzle in result.puzzles {
-      not (old seen).clues.has(puzzle.clues)
-        and seen.clues.has(puzzle.clues)
-        and seen.outlines.has(puzzle.outline())
+      not (old memory).filled_clues.has(puzzle.clues)
+        and memory.filled_clues.has(puzzle.clues)
+        and memory.filled_outlines.has(puzzle.outline())
     }
   }
 
   // One that was added to or replaced never has the loop of an earlier puzzle, on any page.
   claim if succeeds {
     every index, puzzle in result.puzzles {
-      if puzzle != sparse.puzzles[index] {
-        not (old seen).outlines.has(puzzle.outline())
+      if puzzle != page.puzzles[index] {
+        not (old memory).filled_outlines.has(puzzle.outline())
           and every earlier in 0..index { result.puzzles[earlier].outline() != puzzle.outline() }
       }
     }
   }
 
-  claim seen.includes(old seen)
+  claim memory.includes(old memory)
+
+  // The later sparse puzzles are the same with any share or none.
+  claim memory.sparse_clues == (old memory).sparse_clues
 
   var puzzles = List<Puzzle>()
-  for index, draft in sparse.puzzles {
+  for index, sparse in page.puzzles {
     invariant puzzles.size == index
     invariant every puzzle in puzzles {
-      seen.clues.has(puzzle.clues) and seen.outlines.has(puzzle.outline())
+      memory.filled_clues.has(puzzle.clues) and memory.filled_outlines.has(puzzle.outline())
     }
 
-    count = (share * draft.board.cells.size).ceil_div(100)
-    puzzle = @filled_puzzle(sparse.first_number + index, draft, count, seen)
-    seen.clues.add(puzzle.clues)
-    seen.outlines.add(puzzle.outline())
+    count = (share * sparse.board.cells.size).ceil_div(100)
+    puzzle = @filled_puzzle(page.first_number + index, sparse, count, memory)
+    memory.add_filled(puzzle)
     puzzles.push(puzzle)
   }
 
-  Page { ..sparse, puzzles }
+  Page { ..page, puzzles }
 }
 
 // Keeps the sparse puzzle if it shows enough, or else adds to it. Where that would change its
 // grade, bunch the extra numbers or repeat a loop, another takes its place.
-fn Batch.filled_puzzle(self, number: Int, sparse: Puzzle, count: Int, seen: Seen) -> Puzzle {
+fn Batch.filled_puzzle(self, number: Int, sparse: Puzzle, count: Int, memory: Memory) -> Puzzle {
   claim if succeeds {
     result.grade == sparse.grade
       and result.board == sparse.board
-      and not seen.clues.has(result.clues)
+      and not memory.filled_clues.has(result.clues)
   }
 
-  claim if sparse.number_count() >= count and not seen.clues.has(sparse.clues) {
+  claim if sparse.number_count() >= count and not memory.filled_clues.has(sparse.clues) {
     succeeds and result == sparse
   } else {
-    fails or (result.number_count() == count and not seen.outlines.has(result.outline()))
+    fails or (result.number_count() == count and not memory.filled_outlines.has(result.outline()))
   }
 
   // The sparse puzzles' streams count up from 0, so these count down.
   var rng = random.stream(@seed, -1 - stream_index(number, sparse.grade))
   var has_repeats = false
   if sparse.number_count() >= count {
-    if not seen.clues.has(sparse.clues) { return sparse }
+    if not memory.filled_clues.has(sparse.clues) { return sparse }
     has_repeats = true
   } else if sparse.filled_to(count, edit rng) is some(filled)
       and not filled.bunches_extras(sparse) {
-    if seen.is_new(filled) { return filled }
+    if not memory.has_twin_of(filled) { return filled }
     has_repeats = true
   }
 
   for _ in 0..most_cells_tried / sparse.board.cells.size {
     puzzle = Puzzle.attempt_with(count, sparse.board, sparse.grade, edit rng) else continue
-    if seen.is_new(puzzle) { return puzzle }
+    if not memory.has_twin_of(puzzle) { return puzzle }
     has_repeats = true
   }
 
@@ -248,16 +233,16 @@ pub fn Batch.file_name(self, page: Int, ending: Str) -> Text {
 }
 
 // Each number has its own stream of puzzles, and takes the first that hasn't been used.
-fn Batch.puzzle(self, number: Int, used: Set<Clues>) -> Puzzle? {
+fn Batch.sparse_puzzle(self, number: Int, memory: Memory) -> Puzzle? {
   claim if result is some(puzzle) {
-    @asks_for(number, puzzle.grade) and not used.has(puzzle.clues)
+    @asks_for(number, puzzle.grade) and not memory.sparse_clues.has(puzzle.clues)
   }
 
   level = @level else Level.all[(number - 1) % Level.all.size]
   var rng = random.stream(@seed, stream_index(number, level))
   for _ in 0..most_repeats {
     puzzle = Puzzle.make(@board(), level, edit rng)
-    if not used.has(puzzle.clues) { return puzzle }
+    if not memory.sparse_clues.has(puzzle.clues) { return puzzle }
   }
 
   none

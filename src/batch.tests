@@ -44,24 +44,25 @@ fn smallest_batch(count: Count, level: Level) -> Batch {
 
 test "a repeat is replaced just as if the puzzles were made one at a time" {
   batch = smallest_batch(6, :expert)
-  expect batch.puzzle(5, Set()) is some(fifth) and batch.puzzle(2, Set()) == fifth
+  expect batch.sparse_puzzle(5, Memory {}) is some(fifth)
+    and batch.sparse_puzzle(2, Memory {}) == fifth
 
-  var used = Set<Clues>()
+  var memory = Memory {}
   for index, puzzle in all_puzzles(batch) {
-    expect puzzle == batch.puzzle(index + 1, used)
-    used.add(puzzle.clues)
+    expect puzzle == batch.sparse_puzzle(index + 1, memory)
+    memory.sparse_clues.add(puzzle.clues)
   }
 }
 
 test "a batch gives up after 100 repeats in a row, and no sooner" {
   set_time_limit(120s)
   batch = smallest_batch(3, :easy)
-  var used = Set<Clues>()
+  var memory = Memory {}
   for _ in 0..100 {
-    used.add((batch.puzzle(3, used) else panic("it gave up early")).clues)
+    memory.sparse_clues.add((batch.sparse_puzzle(3, memory) else panic("it gave up early")).clues)
   }
 
-  expect batch.sparse_page(1, edit used) fails :out_of_puzzles(3)
+  expect batch.sparse_page(1, edit memory) fails :out_of_puzzles(3)
 }
 
 test "with a share, each puzzle is new, keeps its grade, and is untouched or has the exact count" {
@@ -98,16 +99,16 @@ test "a puzzle that the share changed has a new loop, and only a twin is passed 
     (:square, :medium, 90),
   )
   batch = Batch { grid, size: BoardSize { columns: 4, rows: 4 }, level, count: 24, seed }
-  sparse = all_puzzles(batch)
+  sparse_puzzles = all_puzzles(batch)
   puzzles = all_puzzles(Batch { ..batch, share })
   for index, puzzle in puzzles {
     earlier = puzzles[..index]
     loops = earlier.map(it => it.fence.edges.sorted())
-    expect puzzle == sparse[index] or not loops.has(puzzle.fence.edges.sorted())
+    expect puzzle == sparse_puzzles[index] or not loops.has(puzzle.fence.edges.sorted())
 
     count = (share * puzzle.clues.size).ceil_div(100)
-    alone = batch.filled_puzzle(index + 1, sparse[index], count, Seen {})
-    is_repeat = if alone == sparse[index] {
+    alone = batch.filled_puzzle(index + 1, sparse_puzzles[index], count, Memory {})
+    is_repeat = if alone == sparse_puzzles[index] {
       earlier.any(it => it.clues == alone.clues)
     } else {
       loops.has(alone.fence.edges.sorted())
@@ -120,10 +121,11 @@ test "a puzzle that the share changed has a new loop, and only a twin is passed 
 test "an expert puzzle's extra numbers aren't bunched in one half" {
   set_time_limit(120s)
   batch = Batch { ..small_batch(24, :expert), size: BoardSize { columns: 6, rows: 6 } }
-  sparse = all_puzzles(batch)
+  sparse_puzzles = all_puzzles(batch)
   for index, puzzle in all_puzzles(Batch { ..batch, share: 60 }) {
-    extras = List.filled_by(36, cell => cell).filter(i => puzzle.clues[i] != sparse[index].clues[i])
-    if puzzle.fence != sparse[index].fence or extras.size < 4 { continue }
+    sparse = sparse_puzzles[index]
+    extras = List.filled_by(36, cell => cell).filter(i => puzzle.clues[i] != sparse.clues[i])
+    if puzzle.fence != sparse.fence or extras.size < 4 { continue }
     for half in [extras.count(cell => cell < 18), extras.count(cell => cell % 6 < 3)] {
       expect extras.size <= 4 * half <= 3 * extras.size
     }
@@ -133,8 +135,9 @@ test "an expert puzzle's extra numbers aren't bunched in one half" {
 test "even a puzzle that shows enough is replaced if an earlier one was filled to the same numbers" {
   batch = smallest_batch(1, :hard)
   sparse = all_puzzles(batch)[0]
-  seen = Seen { clues: Set.of([sparse.clues]), outlines: Set.of([sparse.outline()]) }
-  other = batch.filled_puzzle(1, sparse, sparse.number_count(), seen)
+  var memory = Memory {}
+  memory.add_filled(sparse)
+  other = batch.filled_puzzle(1, sparse, sparse.number_count(), memory)
   expect other.clues != sparse.clues and other.number_count() == sparse.number_count()
   expect other.fence.edges.sorted() != sparse.fence.edges.sorted()
 }
@@ -143,7 +146,7 @@ test "once every loop has been used, only a puzzle that shows enough is still ma
   set_time_limit(120s)
   batch = smallest_batch(1, :easy)
   sparse = all_puzzles(batch)[0]
-  seen = Seen { outlines: Set.of(model.all_outlines(sparse.board)) }
-  expect batch.filled_puzzle(1, sparse, sparse.number_count(), seen) == sparse
-  expect batch.filled_puzzle(1, sparse, 13, seen) fails :out_of_loops(1, 13)
+  memory = Memory { filled_outlines: Set.of(model.all_outlines(sparse.board)) }
+  expect batch.filled_puzzle(1, sparse, sparse.number_count(), memory) == sparse
+  expect batch.filled_puzzle(1, sparse, 13, memory) fails :out_of_loops(1, 13)
 }
