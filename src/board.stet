@@ -18,6 +18,11 @@ pub table Grid | row_height: Int | half_cell_height: Int {
 // from their own row's left, both from 1.
 pub data Cell { row: Int, column: Int, center: Point, corners: List<Size>, sides: List<Size> }
 
+// Returns the side that arrives at this one of the cell's corners, and the side that leaves it.
+pub fn Cell.sides_at(self, corner: Size) -> (Size, Size) {
+  (@sides[(corner + @sides.size - 1) % @sides.size], @sides[corner])
+}
+
 // An edge on the border has one cell, and any other has two.
 pub data Edge { from: Size, to: Size, cells: List<Size> }
 

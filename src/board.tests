@@ -18,6 +18,7 @@ test "cells fit together with no gaps, and their parts agree about each other" {
       expect board.edge_between(cell.corners[i], next) == side
       expect board.edge_between(next, cell.corners[i]) == side
       expect board.edges[side].cells.has(index)
+      expect cell.sides_at((i + 1) % cell.corners.size).0 == side and cell.sides_at(i).1 == side
     }
   }
 

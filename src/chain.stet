@@ -56,9 +56,12 @@ fn Chain.link(edit self, added: Size) {
   while waiting.pop() is some(cell) {
     @cell_ways[cell] = @sheet.read_with_corners(cell, @cell_ways[cell], @dot_ways)
     @has_found = @has_found or @sheet.finds_anything(board.cells[cell].sides, @cell_ways[cell])
-    for corner, dot in board.cells[cell].corners {
-      if not @carry(cell, corner) { continue }
-      @has_found = @has_found or @sheet.finds_anything(board.dots[dot].edges, @dot_ways[dot])
+    for i, dot in board.cells[cell].corners {
+      ways = @sheet.corner(cell, i).carry(@cell_ways[cell], @dot_ways[dot])
+      if ways == @dot_ways[dot] { continue }
+
+      @dot_ways[dot] = ways
+      @has_found = @has_found or @sheet.finds_anything(board.dots[dot].edges, ways)
       for edge in board.dots[dot].edges {
         for other in board.edges[edge].cells {
           if other != cell and @is_linked[other] { waiting.push_unique(other) }
@@ -66,18 +69,6 @@ fn Chain.link(edit self, added: Size) {
       }
     }
   }
-}
-
-// Narrows a dot to what this number says about its corner there, and returns whether that's new.
-fn Chain.carry(edit self, cell: Size, corner: Size) -> Bool {
-  edit ways = @dot_ways[@sheet.board.cells[cell].corners[corner]]
-  before = copy ways
-  (at_cell, at_dot) = @sheet.corner_ways(cell, corner)
-  for pair in 0..4 {
-    if @cell_ways[cell].intersection(at_cell[pair]).is_empty() { ways = ways.without(at_dot[pair]) }
-  }
-
-  ways != before
 }
 
 fn Sheet.finds_anything(self, edges: [Size], ways: Ways) -> Bool {

@@ -63,8 +63,8 @@ pub fn Pasture.fence(self, board: Board) -> Fence {
 fn Pasture.can_flip(self, board: Board, cell: Cell) -> Bool {
   var stretch_ends = 0
   for i, corner in cell.corners {
-    arrives = @is_fenced[cell.sides[(i + cell.sides.size - 1) % cell.sides.size]]
-    leaves = @is_fenced[cell.sides[i]]
+    (before, after) = cell.sides_at(i)
+    (arrives, leaves) = (@is_fenced[before], @is_fenced[after])
     if arrives != leaves {
       stretch_ends += 1
     } else if not arrives and board.dots[corner].edges.any(edge => @is_fenced[edge]) {

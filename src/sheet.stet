@@ -3,6 +3,7 @@
 part chain, what_if
 
 import ./board { Board, Point }
+import ./corner { Corner }
 import ./solver { Clues, Level, Refutation }
 import ./ways { Ways }
 
@@ -61,9 +62,7 @@ pub fn Sheet.new(board: read Board, clues: read Clues) -> Sheet {
     numbered: cells.filter(cell => clues[cell] is not none),
     marks: List<Bool?>.filled(board.edges.size, none),
     may_mark: List.filled(board.edges.size, true),
-    dot_ways: board.dots.map(dot => {
-      Ways.with_count(dot.edges.size, 0).union(Ways.with_count(dot.edges.size, 2))
-    }),
+    dot_ways: board.dots.map(dot => Ways.at_dot(dot.edges.size)),
     cell_ways: cells.map(cell => match clues[cell] {
       some(number) => Ways.with_count(board.cells[cell].sides.size, number)
       none => Ways.empty()
@@ -200,23 +199,17 @@ fn Sheet.number_step(self, kind: StepKind, cell: Size, ways: Ways) -> Step? {
 
 // Returns those of a number's ways that each of its corners allows.
 fn Sheet.read_with_corners(self, cell: Size, take ways: Ways, dot_ways: [Ways]) -> Ways {
-  for corner, dot in @board.cells[cell].corners {
-    (at_cell, at_dot) = @corner_ways(cell, corner)
-    for pair in 0..4 {
-      if dot_ways[dot].intersection(at_dot[pair]).is_empty() { ways = ways.without(at_cell[pair]) }
-    }
+  for i, dot in @board.cells[cell].corners {
+    ways = @corner(cell, i).reversed().carry(dot_ways[dot], ways)
   }
 
   ways
 }
 
-// The two sides at a corner can be marked in four ways. This returns the cell's ways that do each,
-// and then the dot's.
-fn Sheet.corner_ways(self, cell: Size, corner: Size) -> ([Ways; 4], [Ways; 4]) {
-  sides = @board.cells[cell].sides
-  edges = @board.dots[@board.cells[cell].corners[corner]].edges
-  pair = (sides[(corner + sides.size - 1) % sides.size], sides[corner])
-  (Ways.by_pair(sides, pair), Ways.by_pair(edges, pair))
+// Returns a cell's `i`th corner, as seen from the cell.
+fn Sheet.corner(self, cell: Size, i: Size) -> Corner {
+  dot = @board.cells[cell].corners[i]
+  Corner(@board.cells[cell].sides, @board.dots[dot].edges, @board.cells[cell].sides_at(i))
 }
 
 // This relies on `dots` to have found any branch.

@@ -7,10 +7,11 @@
 part proofs/soundness, refutations
 
 import ./board { Board }
+import ./corner { Corner }
 import ./fence { Fence, joins }
 import ./proofs/loops
 import ./proofs/strands
-import ./ways { Slot, Way, Ways, way_of }
+import ./ways { Slot, Ways, way_of }
 
 // At every level, a number is read together with the dots at its corners. A level that chains
 // corners also carries what a number says about a corner on to the other cells there. A level with
@@ -33,9 +34,8 @@ type Contradiction {}
 type Ring { edges: read List<Size>, links: List<Link> = [] }
 type Seat { ring: Size, slot: Slot }
 
-// A cell and the dot at one of its corners share two edges, which can be fenced in four ways. For
-// each of those, `here` has this ring's ways that do so, and `there` has the other ring's.
-type Link { ring: Size, here: [Ways; 4], there: [Ways; 4] }
+// Leads from one ring to another that it can narrow, by the corner that they share.
+type Link { ring: Size, corner: Corner }
 
 // What a trial has overwritten.
 type Undo = ways(ring: Size, Ways) | mark(edge: Size) | far_end(dot: Size, Size)
@@ -102,7 +102,6 @@ fn Solver.new(board: read Board, clues: read Clues, level: Level) -> Solver {
     far_ends: List.filled_by(board.dots.size, dot => Size(dot)),
   }
 
-  // The fence passes through a dot once, or not at all.
   for dot in board.dots {
     prove every answer: Fence {
       if answer.is_answer(board, clues) { dot.edges.count(edge => answer.edges.has(edge)) is 0 | 2 }
@@ -110,8 +109,7 @@ fn Solver.new(board: read Board, clues: read Clues, level: Level) -> Solver {
       loops.dots_have_two_lines_or_none(board, answer)
     }
 
-    slots = dot.edges.size
-    _ = solver.add_ring(dot.edges, Ways.with_count(slots, 0).union(Ways.with_count(slots, 2)))
+    _ = solver.add_ring(dot.edges, Ways.at_dot(dot.edges.size))
   }
 
   for index, cell in board.cells {
@@ -126,7 +124,7 @@ fn Solver.new(board: read Board, clues: read Clues, level: Level) -> Solver {
         if answer.is_answer(board, clues) { solver.allows(answer) }
       }
 
-      shared = (cell.sides[(i + cell.sides.size - 1) % cell.sides.size], cell.sides[i])
+      shared = cell.sides_at(i)
       solver.link(dot, ring, shared)
       if level.chains_corners { solver.link(ring, dot, shared) }
     }
@@ -156,9 +154,8 @@ fn Solver.link(edit self, from: Size, to: Size, shared: (Size, Size)) {
     if (old self).allows(answer) { @allows(answer) }
   }
 
-  here = Ways.by_pair(@rings[from].edges, shared)
-  there = Ways.by_pair(@rings[to].edges, shared)
-  @rings[from].links.push(Link { ring: to, here, there })
+  corner = Corner(@rings[from].edges, @rings[to].edges, shared)
+  @rings[from].links.push(Link { ring: to, corner })
 }
 
 fn Solver.is_open(self, edge: Size) -> Bool { @marks[edge] is none }
@@ -288,24 +285,8 @@ fn Solver.examine(edit self, ring: Size) {
     }
 
     link = @rings[ring].links[i]
-    @narrow(link.ring, link.carry(@ways[ring], @ways[link.ring]))
+    @narrow(link.ring, link.corner.carry(@ways[ring], @ways[link.ring]))
   }
-}
-
-// Returns the other ring's ways that agree with one of this ring's about the shared edges.
-fn Link.carry(self, here: Ways, there: Ways) -> Ways {
-  claim every mine in 0..64 {
-    every theirs in 0..64 {
-      if here.has(mine) and there.has(theirs) and @agrees(mine, theirs) { result.has(theirs) }
-    }
-  }
-
-  var allowed = there
-  for pair in 0..4 {
-    if here.intersection(@here[pair]).is_empty() { allowed = allowed.without(@there[pair]) }
-  }
-
-  allowed
 }
 
 fn Solver.narrow(edit self, ring: Size, allowed: Ways) {

@@ -54,6 +54,11 @@ pub fn Ways.with_count(slots: SlotCount, count: Int) -> Ways {
   ways
 }
 
+// The fence passes through a dot once or not at all, so a dot has two lines or none.
+pub fn Ways.at_dot(slots: SlotCount) -> Ways {
+  Ways.with_count(slots, 0).union(Ways.with_count(slots, 2))
+}
+
 pub fn Ways.empty() -> Ways { Ways { bits: 0 } }
 
 fn Ways.only(way: Way) -> Ways {

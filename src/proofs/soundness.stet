@@ -31,15 +31,11 @@ spec fn seats_are_right(rings: [Ring], seats: [List<Seat>]) -> Bool {
   }
 }
 
-spec fn Link.agrees(self, mine: Way, theirs: Way) -> Bool {
-  every pair in 0..4 { @here[pair].has(mine) == @there[pair].has(theirs) }
-}
-
 spec fn links_allow(rings: [Ring], answer: Fence) -> Bool {
   every ring in rings {
     every link in ring.links {
       link.ring < rings.size
-        and link.agrees(
+        and link.corner.agrees(
           way_of(ring.edges, answer.edges),
           way_of(rings[link.ring].edges, answer.edges),
         )
