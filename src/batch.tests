@@ -124,7 +124,7 @@ test "an expert puzzle's extra numbers aren't bunched in one half" {
   sparse_puzzles = all_puzzles(batch)
   for index, puzzle in all_puzzles(Batch { ..batch, share: 60 }) {
     sparse = sparse_puzzles[index]
-    extras = List.filled_by(36, cell => cell).filter(i => puzzle.clues[i] != sparse.clues[i])
+    extras = puzzle.board.all_cells().filter(i => puzzle.clues[i] != sparse.clues[i])
     if puzzle.fence != sparse.fence or extras.size < 4 { continue }
     for half in [extras.count(cell => cell < 18), extras.count(cell => cell % 6 < 3)] {
       expect extras.size <= 4 * half <= 3 * extras.size

@@ -112,6 +112,12 @@ fn Board.add_edge(edit self, from: Size, to: Size) -> Size {
   edge
 }
 
+pub fn Board.all_cells(self) -> List<Size> { indexes(@cells.size) }
+pub fn Board.all_edges(self) -> List<Size> { indexes(@edges.size) }
+pub fn Board.all_dots(self) -> List<Size> { indexes(@dots.size) }
+
+fn indexes(count: Size) -> List<Size> { List.filled_by(count, index => Size(index)) }
+
 pub fn Board.edge_between(self, from: Size, to: Size) -> Size? {
   @dots[from].edges.first_where(edge => @edges[edge].other_end(from) == to)
 }

@@ -3,6 +3,7 @@ fn counts(board: Board) -> (Int, Int, Int) { (board.cells.size, board.edges.size
 test "small boards have the cells, edges and dots that a drawing of them has" {
   expect counts(Board(:square, 3, 2)) == (6, 17, 12)
   expect counts(Board(:honeycomb, 2, 2)) == (3, 15, 13)
+  expect Board(:square, 3, 2).all_cells() == [0, 1, 2, 3, 4, 5]
   expect Board(:square, 3, 2).extent() == Point { x: 300, y: 200 }
   expect Board(:honeycomb, 2, 2).extent() == Point { x: 200, y: 203 }
 }

@@ -11,7 +11,7 @@ pub fn Pasture.grow(board: Board, edit rng: Rng) -> Pasture {
   pasture.flip(board.cells[rng.below(board.cells.size)])
 
   // The fence spreads by a fraction of a cell in each round, and has to reach the far corner.
-  all_cells = List.filled_by(board.cells.size, cell => cell)
+  all_cells = board.all_cells()
   for _ in 0..10 * board.cells.size.isqrt() { pasture.stir(board, all_cells, edit rng) }
   while not pasture.is_winding(board) { pasture.stir(board, all_cells, edit rng) }
 
@@ -24,7 +24,7 @@ pub fn Pasture.is_winding(self, board: Board) -> Bool {
 }
 
 // Reshapes the fence around these cells. A move that loses bends is less likely, so it winds.
-pub fn Pasture.stir(edit self, board: Board, cells: [Int], edit rng: Rng) {
+pub fn Pasture.stir(edit self, board: Board, cells: [Size], edit rng: Rng) {
   for _ in cells {
     cell = board.cells[cells[rng.below(cells.size)]]
     if not @can_flip(board, cell) { continue }

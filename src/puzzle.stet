@@ -66,7 +66,7 @@ fn is_easier_than(board: Board, clues: Clues, level: Level) -> Bool {
 pub fn Puzzle.make(board: Board, level: Level, edit rng: Rng) -> Puzzle {
   claim result.grade == level and result.board == board
 
-  all_cells = List.filled_by(board.cells.size, cell => cell)
+  all_cells = board.all_cells()
   loop {
     if Puzzle.attempt(board, level, all_cells, edit rng) is some(puzzle) { return puzzle }
   }
@@ -90,7 +90,7 @@ pub fn Puzzle.attempt_with(count: Int, board: Board, level: Level, edit rng: Rng
 }
 
 // Tries one new fence, and removes numbers only from these cells.
-fn Puzzle.attempt(board: Board, level: Level, cells: [Int], edit rng: Rng) -> Puzzle? {
+fn Puzzle.attempt(board: Board, level: Level, cells: [Size], edit rng: Rng) -> Puzzle? {
   claim if result is some(puzzle) { puzzle.grade == level and puzzle.board == board }
 
   fence = try grow_solvable_fence(board, level, edit rng)
@@ -110,7 +110,7 @@ pub fn Puzzle.filled_to(self, count: Int, edit rng: Rng) -> Puzzle? {
   }
 
   numbers = all_clues(@board, @fence)
-  empty_cells = List.filled_by(@clues.size, cell => cell).filter(cell => @clues[cell] is none)
+  empty_cells = @board.all_cells().filter(cell => @clues[cell] is none)
   var clues = copy @clues, passed_over = 0
   for cell in scatter.far_apart(@board, empty_cells, edit rng) {
     var more = clues
@@ -132,8 +132,8 @@ pub fn Puzzle.filled_to(self, count: Int, edit rng: Rng) -> Puzzle? {
 
 // A small board that needs trials may only take its extra numbers on one side.
 pub fn Puzzle.bunches_extras(self, sparse: Puzzle) -> Bool {
-  cells = List.filled_by(@clues.size, cell => cell)
-  scatter.is_bunched(@board, cells.filter(cell => @clues[cell] != sparse.clues[cell]))
+  extras = @board.all_cells().filter(cell => @clues[cell] != sparse.clues[cell])
+  scatter.is_bunched(@board, extras)
 }
 
 fn all_clues(board: Board, fence: Fence) -> Clues {
@@ -168,7 +168,7 @@ fn grow_solvable_fence(board: Board, level: Level, edit rng: Rng) -> Fence? {
 }
 
 // Tries each of these cells' numbers once, in a random order.
-fn remove_clues(board: Board, fence: Fence, level: Level, cells: [Int], edit rng: Rng) -> Clues {
+fn remove_clues(board: Board, fence: Fence, level: Level, cells: [Size], edit rng: Rng) -> Clues {
   proved require recovers(board, fence, all_clues(board, fence), level)
   claim numbers_are_true(board, fence, result)
   claim recovers(board, fence, result, level)

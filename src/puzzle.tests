@@ -88,8 +88,7 @@ test "the extra numbers are shared between the board's halves, at every level" {
   var rng = random.new(each(1..=3))
   puzzle = Puzzle.make(board, each(Level.all), edit rng)
   filled = puzzle.filled_to(puzzle.number_count() + 16, edit rng) else panic("there's room")
-  extras = List
-    .filled_by(board.cells.size, cell => cell)
+  extras = board.all_cells()
     .filter(cell => filled.clues[cell] != puzzle.clues[cell])
     .map(cell => board.cells[cell])
   expect 5 <= extras.count(cell => cell.row <= 5) <= 11

@@ -3,12 +3,12 @@ import random { Rng }
 import ./board { Board }
 
 // `gap` is the squared distance to the nearest cell that has been chosen.
-data Candidate { cell: Int, gap: Int }
+data Candidate { cell: Size, gap: Int }
 
 // Orders these cells so that each is as far as it can be from those before it, with ties broken at
 // random. So however many are taken from the front, they aren't bunched.
-pub fn far_apart(board: Board, cells: [Int], edit rng: Rng) -> List<Int> {
-  var left = cells.map(cell => Candidate { cell, gap: Int.max_value() }), order = List<Int>()
+pub fn far_apart(board: Board, cells: [Size], edit rng: Rng) -> List<Size> {
+  var left = cells.map(cell => Candidate { cell, gap: Int.max_value() }), order = List<Size>()
   rng.shuffle(edit left)
   while left.find_max_by(candidate => candidate.gap) is some(farthest) {
     chosen = left.swap_remove(farthest).cell
@@ -23,7 +23,7 @@ pub fn far_apart(board: Board, cells: [Int], edit rng: Rng) -> List<Int> {
 }
 
 // Whether there are four cells or more, and over three quarters lie in one half of the board.
-pub fn is_bunched(board: Board, cells: [Int]) -> Bool {
+pub fn is_bunched(board: Board, cells: [Size]) -> Bool {
   extent = board.extent()
   centers = cells.map(cell => board.cells[cell].center)
   halves = [
@@ -36,10 +36,9 @@ pub fn is_bunched(board: Board, cells: [Int]) -> Bool {
 }
 
 // Returns the `size` cells that are nearest to a random one, or all of them if there are fewer.
-pub fn patch(board: Board, size: Size, edit rng: Rng) -> List<Int> {
+pub fn patch(board: Board, size: Size, edit rng: Rng) -> List<Size> {
   middle = board.cells[rng.below(board.cells.size)].center
-  List
-    .filled_by(board.cells.size, cell => cell)
+  board.all_cells()
     .sorted_by(cell => board.cells[cell].center.squared_distance(middle))
     .first_items(size)
 }

@@ -1,10 +1,8 @@
 import ./board { Grid }
 
-fn all_cells(board: Board) -> List<Int> { List.filled_by(board.cells.size, cell => cell) }
-
 test "each cell that's given comes once" (grid: Grid, picks: List<u8>, seed: u32) {
   board = Board(grid, 7, 5)
-  cells = all_cells(board).filter(cell => picks.any(pick => pick % 35 == cell))
+  cells = board.all_cells().filter(cell => picks.any(pick => pick % 35 == cell))
   var rng = random.new(seed)
   expect far_apart(board, cells, edit rng).sorted() == cells
 }
@@ -12,7 +10,7 @@ test "each cell that's given comes once" (grid: Grid, picks: List<u8>, seed: u32
 test "the first 12 cells of a 10x10 reach every quarter, and none touches another" (seed: u32) {
   board = Board(:square, 10, 10)
   var rng = random.new(seed)
-  first = far_apart(board, all_cells(board), edit rng)[..12].map(cell => board.cells[cell])
+  first = far_apart(board, board.all_cells(), edit rng)[..12].map(cell => board.cells[cell])
   expect Set.of(first.map(cell => (cell.row <= 5, cell.column <= 5))).size == 4
 
   corners = first.flat_map(cell => cell.corners)
@@ -30,7 +28,7 @@ test "a patch is the cells around one, and no more than the board has" (seed: u3
   board = Board(:square, 10, 10)
   var rng = random.new(seed)
   expect patch(board, 0, edit rng).is_empty()
-  expect patch(board, 400, edit rng).sorted() == all_cells(board)
+  expect patch(board, 400, edit rng).sorted() == board.all_cells()
 
   cells = patch(board, 9, edit rng).map(cell => board.cells[cell])
   expect Set.of(cells.map(cell => cell.center)).size == 9

@@ -55,7 +55,7 @@ spec fn Sheet.can_take(self, marks: [Mark]) -> Bool {
 spec fn Sheet.is_unmarked(self, edge: Size) -> Bool { edge < @marks.size and @marks[edge] is none }
 
 pub fn Sheet.new(board: read Board, clues: read Clues) -> Sheet {
-  cells = List.filled_by(clues.size, cell => Size(cell))
+  cells = board.all_cells()
   Sheet {
     board,
     clues,
@@ -67,7 +67,7 @@ pub fn Sheet.new(board: read Board, clues: read Clues) -> Sheet {
       some(number) => Ways.with_count(board.cells[cell].sides.size, number)
       none => Ways.empty()
     }),
-    far_ends: List.filled_by(board.dots.size, dot => Size(dot)),
+    far_ends: board.all_dots(),
   }
 }
 
@@ -231,9 +231,7 @@ fn Sheet.closing_step(self) -> Step? {
   none
 }
 
-fn Sheet.markable_edges(self) -> List<Size> {
-  List.filled_by(@marks.size, edge => Size(edge)).filter(edge => @may_mark[edge])
-}
+fn Sheet.markable_edges(self) -> List<Size> { @board.all_edges().filter(edge => @may_mark[edge]) }
 
 // Returns the cells that show why a closed strand wouldn't be the answer. That takes no cell if
 // there's another strand, and otherwise one whose number isn't met.

@@ -75,8 +75,7 @@ pub fn solve(board: Board, clues: Clues, level: Level) -> Outcome {
   var solver = Solver(board, clues, level)
   solver.deduce(level) catch _ { return :impossible }
 
-  open_edges =
-    List.filled_by(board.edges.size, edge => Size(edge)).filter(edge => solver.is_open(edge))
+  open_edges = board.all_edges().filter(edge => solver.is_open(edge))
   if not open_edges.is_empty() { return :stuck(open_edges) }
   prove every answer: Fence {
     if solver.admits(answer) { solver.strand_count > 0 }
@@ -99,7 +98,7 @@ fn Solver.new(board: read Board, clues: read Clues, level: Level) -> Solver {
     clues,
     seats: List.filled(board.edges.size, List<Seat>()),
     marks: List<Bool?>.filled(board.edges.size, none),
-    far_ends: List.filled_by(board.dots.size, dot => Size(dot)),
+    far_ends: board.all_dots(),
   }
 
   for dot in board.dots {
