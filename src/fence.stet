@@ -5,6 +5,11 @@ import ./board { Board }
 // the first.
 pub data Fence { dots: List<Size>, edges: List<Size> }
 
+// One fact about an edge. The hints call it a line if the edge is fenced, and a cross if it isn't.
+pub data Mark { edge: Size, is_fenced: Bool }
+
+pub fn Mark.opposite(self) -> Mark { Mark { edge: @edge, is_fenced: not @is_fenced } }
+
 pub spec fn joins(board: Board, edge: Int, a: Int, b: Int) -> Bool {
   board.edges.get(edge) is some(ends)
     and ((ends.from == a and ends.to == b) or (ends.from == b and ends.to == a))

@@ -1,16 +1,16 @@
 // The trials that solve a puzzle, for telling a person about.
 part of solver
 
-// Supposing `is_fenced` of this edge decided the edges in `followed`, and then was impossible.
-pub data Refutation { edge: Size, is_fenced: Bool, followed: List<Size> }
+// Supposing this mark decided the edges in `followed`, and then was impossible.
+pub data Refutation { supposed: Mark, followed: List<Size> }
 
-fn Refutation.new(edge: Size, is_fenced: Bool, undos: [Undo]) -> Refutation {
+fn Refutation.new(supposed: Mark, undos: [Undo]) -> Refutation {
   var followed = List<Size>()
   for undo in undos {
-    if undo is :mark(marked) and marked != edge { followed.push(marked) }
+    if undo is :mark(marked) and marked != supposed.edge { followed.push(marked) }
   }
 
-  Refutation { edge, is_fenced, followed }
+  Refutation { supposed, followed }
 }
 
 // Returns trials of this level that decide all that `solve` does, with short ones first. Each holds
@@ -23,9 +23,9 @@ pub fn refutations(board: Board, clues: Clues, level: Level) -> List<Refutation>
     // Knowing more can make a trial longer, so this order may get stuck where the grader's didn't.
     // Then the grader's next trial still holds, since all that it relied on is known.
     next = solver.short_refutation(level, grader.marks)
-      else grader.refutations.first_where(it => solver.is_open(it.edge))
+      else grader.refutations.first_where(it => solver.is_open(it.supposed.edge))
       else return chosen
-    solver.decide(next.edge, not next.is_fenced)
+    solver.decide(next.supposed.edge, not next.supposed.is_fenced)
     solver.propagate()
     chosen.push(next)
   }
@@ -33,7 +33,7 @@ pub fn refutations(board: Board, clues: Clues, level: Level) -> List<Refutation>
 
 // A trial finishes the ring that it's at, and so may pass its length. This skips those that do.
 fn Solver.short_refutation(edit self, level: Level, answer: [Bool?]) -> Refutation? {
-  claim if result is some(found) { @is_unmarked(found.edge) }
+  claim if result is some(found) { @is_unmarked(found.supposed.edge) }
 
   var length = 2
   while length <= level.trial_length {

@@ -4,6 +4,7 @@ part chain, what_if
 
 import ./board { Board, Point }
 import ./corner { Corner }
+import ./fence { Mark }
 import ./solver { Clues, Level, Refutation }
 import ./ways { Ways }
 
@@ -16,8 +17,6 @@ pub table StepKind | words: Str | level: Level {
   chain            | "chain"    | :medium
   what_if          | "what if"  | :hard
 }
-
-pub data Mark { edge: Size, is_line: Bool }
 
 // A step relies on the numbers in `cells`. One with no marks has found that the sheet is
 // impossible.
@@ -76,9 +75,9 @@ pub fn Sheet.is_open(self, edge: Size) -> Bool { @marks[edge] is none }
 pub fn Sheet.mark(edit self, mark: Mark) {
   // No edge is ever decided twice, even in a trial.
   proved require @is_unmarked(mark.edge)
-  claim @marks == (old @marks).with_item_at(mark.edge, some(mark.is_line))
+  claim @marks == (old @marks).with_item_at(mark.edge, some(mark.is_fenced))
 
-  @marks[mark.edge] = mark.is_line
+  @marks[mark.edge] = mark.is_fenced
   @may_mark[mark.edge] = false
   edge = @board.edges[mark.edge]
   for dot in [edge.from, edge.to] {
@@ -89,12 +88,12 @@ pub fn Sheet.mark(edit self, mark: Mark) {
     @cell_ways[cell] = @cell_ways[cell].intersection(ways_with(@board.cells[cell].sides, mark))
   }
 
-  if mark.is_line { @join(edge.from, edge.to) }
+  if mark.is_fenced { @join(edge.from, edge.to) }
 }
 
 fn ways_with(edges: [Size], mark: Mark) -> Ways {
   slot = edges.find(mark.edge) else panic("an edge is listed by its dots and its cells")
-  Ways.with_slot(slot, mark.is_line)
+  Ways.with_slot(slot, mark.is_fenced)
 }
 
 fn Sheet.join(edit self, from: Size, to: Size) {
@@ -129,8 +128,8 @@ fn Sheet.verdicts(self, edges: [Size], ways: Ways) -> List<Mark> {
 
   var marks = List<Mark>()
   for slot, edge in edges {
-    if @may_mark[edge] and ways.verdict(slot) is some(is_line) {
-      marks.push(Mark { edge, is_line })
+    if @may_mark[edge] and ways.verdict(slot) is some(is_fenced) {
+      marks.push(Mark { edge, is_fenced })
     }
   }
 
@@ -218,14 +217,14 @@ fn Sheet.closing_step(self) -> Step? {
 
   if @is_closed {
     if @reason_to_stay_open(none) is some(cells) { return Step { kind: :closing, cells } }
-    marks = @markable_edges().map(edge => Mark { edge, is_line: false })
+    marks = @markable_edges().map(edge => Mark { edge, is_fenced: false })
     return if marks.is_empty() { none } else { Step { kind: :closing, marks } }
   }
 
   for gap, ends in @board.edges {
     if not @may_mark[gap] or @far_ends[ends.from] != ends.to { continue }
     cells = @reason_to_stay_open(gap) else continue
-    return Step { kind: :closing, cells, marks: [Mark { edge: gap, is_line: false }] }
+    return Step { kind: :closing, cells, marks: [Mark { edge: gap, is_fenced: false }] }
   }
 
   none

@@ -14,7 +14,7 @@ fn Sheet.sides_of(self, cell: Int) -> Text {
   @board.cells[cell].sides
     .map(side => match @marks[side] {
       none => "?"
-      some(is_line) => if is_line { "=" } else { "x" }
+      some(is_fenced) => if is_fenced { "=" } else { "x" }
     })
     .join("")
 }
@@ -26,7 +26,7 @@ fn step_after(text: Str, drawn: [(Int, Str)], shown: Int) -> Text {
   for (cell, signs) in drawn {
     for slot, sign in signs.bytes {
       if sign != '?' {
-        sheet.mark(Mark { edge: board.cells[cell].sides[slot], is_line: sign == '=' })
+        sheet.mark(Mark { edge: board.cells[cell].sides[slot], is_fenced: sign == '=' })
       }
     }
   }
@@ -89,8 +89,8 @@ test "a step holds for every loop that fits the marks and just the numbers that 
     counts = loops[rng.below(loops.size)].counts
     clues: Clues = counts.map(count => if rng.below(3) == 0 { some(count) } else { none })
     var sheet = Sheet(board, clues)
-    for edge, is_line in loops[rng.below(loops.size)].is_fenced {
-      if rng.below(12) == 0 { sheet.mark(Mark { edge, is_line }) }
+    for edge, is_fenced in loops[rng.below(loops.size)].is_fenced {
+      if rng.below(12) == 0 { sheet.mark(Mark { edge, is_fenced }) }
     }
 
     var left = loops.filter(it => sheet.agrees_with(it))
@@ -131,9 +131,10 @@ test "a what if shows just the edges that its contradiction needs" {
 
   left = board.cells[11].sides[3]
   every_edge = sheet.markable_edges().filter(edge => edge != left)
-  step = sheet.what_if([Refutation { edge: left, is_fenced: false, followed: every_edge }], :expert)
+  supposed = Mark { edge: left, is_fenced: false }
+  step = sheet.what_if([Refutation { supposed, followed: every_edge }], :expert)
     else panic("the edge is open")
-  expect step.marks == [Mark { edge: left, is_line: true }]
+  expect step.marks == [Mark { edge: left, is_fenced: true }]
   expect step.trial.map(it => "{it.kind.words} {it.cells} {it.marks.size}").join(", ")
     == "count [11] 3, dots [] 2, count [12] 0"
 }

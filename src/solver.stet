@@ -8,7 +8,7 @@ part proofs/soundness, refutations
 
 import ./board { Board }
 import ./corner { Corner }
-import ./fence { Fence, joins }
+import ./fence { Fence, Mark, joins }
 import ./proofs/loops
 import ./proofs/strands
 import ./ways { Slot, Ways, way_of }
@@ -209,7 +209,10 @@ fn Solver.propagate(edit self) {
 fn Solver.is_refuted(edit self, edge: Size, is_fenced: Bool, trial_length: Int) -> Bool {
   proved require @is_unmarked(edge)
   claim @marks == old @marks
-  claim if result { @refutations.last() is some(last) and last.edge == edge }
+  claim if result {
+    @refutations.last() is some(last) and last.supposed.edge == edge
+  }
+
   claim every answer: Fence {
     if (old self).admits(answer) {
       @admits(answer) and not (result and answer.edges.has(edge) == is_fenced)
@@ -222,7 +225,9 @@ fn Solver.is_refuted(edit self, edge: Size, is_fenced: Bool, trial_length: Int) 
 
   var is_refuted = false
   @suppose(edge, is_fenced, trial_length) catch _ { is_refuted = true }
-  if is_refuted { @refutations.push(Refutation(edge, is_fenced, @undos)) }
+  if is_refuted {
+    @refutations.push(Refutation(Mark { edge, is_fenced }, @undos))
+  }
 
   @take_back()
   @decided_count = decided_count

@@ -10,7 +10,7 @@ pub type Walkthrough { pub readonly puzzle: Puzzle, pub readonly steps: List<Ste
   }
   // Every step agrees with the key.
   claim every step in @steps {
-    every mark in step.marks { mark.is_line == @puzzle.fence.edges.has(mark.edge) }
+    every mark in step.marks { mark.is_fenced == @puzzle.fence.edges.has(mark.edge) }
   }
   // No step's kind is beyond the grade, and no `what if` has another inside it.
   claim every step in @steps {
@@ -72,7 +72,7 @@ fn solves(steps: [Step], puzzle: Puzzle) -> Bool {
   }
 
   steps.all(step => {
-    step.marks.all(mark => mark.is_line == puzzle.fence.edges.has(mark.edge))
+    step.marks.all(mark => mark.is_fenced == puzzle.fence.edges.has(mark.edge))
       and Int(step.kind.level) <= Int(puzzle.grade)
       and step.trial.all(inner => inner.kind != :what_if)
   })

@@ -1,6 +1,6 @@
 import random
 import ./board { Board, Grid }
-import ./sheet { Mark }
+import ./fence { Mark }
 import ./solver { Level }
 
 type Side = Int where 4 <= it <= 6
@@ -16,7 +16,7 @@ test "the steps decide each edge once, as in the key, and need just the grade" (
   var rng = random.new(seed)
   puzzle = Puzzle.make(Board(grid, columns, rows), level, edit rng)
   key = List.filled_by(puzzle.board.edges.size, edge => {
-    Mark { edge, is_line: puzzle.fence.edges.has(edge) }
+    Mark { edge, is_fenced: puzzle.fence.edges.has(edge) }
   })
 
   steps = Walkthrough(puzzle).steps

@@ -5,20 +5,20 @@ part of sheet
 pub fn Sheet.what_if(self, refutations: [Refutation], level: Level) -> Step? {
   claim if result is some(step) { @can_take(step.marks) }
 
-  refutation = try refutations.first_where(it => @is_open(it.edge))
-  var supposed = copy self
-  supposed.mark(Mark { edge: refutation.edge, is_line: refutation.is_fenced })
-  @sort_nearest_first(edit supposed.numbered, @board.dots[@board.edges[refutation.edge].from].at)
+  refutation = try refutations.first_where(it => @is_open(it.supposed.edge))
+  supposed = refutation.supposed
+  var sheet = copy self
+  sheet.mark(supposed)
+  @sort_nearest_first(edit sheet.numbered, @board.dots[@board.edges[supposed.edge].from].at)
 
   // With fewer edges the steps may come out differently, and then have another edge to spare.
   var edges = copy refutation.followed
   loop {
-    trial = supposed.follow(edges, supposed.numbered, supposed.numbered)
+    trial = sheet.follow(edges, sheet.numbered, sheet.numbered)
       else panic("the steps have all of the solver's rules")
-    edges = supposed.needed_edges(trial, level)
+    edges = sheet.needed_edges(trial, level)
     if edges.size == trial.sum(step => step.marks.size) {
-      marks = [Mark { edge: refutation.edge, is_line: not refutation.is_fenced }]
-      return Step { kind: :what_if, marks, trial }
+      return Step { kind: :what_if, marks: [supposed.opposite()], trial }
     }
   }
 }

@@ -1,7 +1,8 @@
 // Puts the steps of a page's puzzles into words.
 import ./board { Board }
+import ./fence { Mark }
 import ./guide
-import ./sheet { Mark, Step }
+import ./sheet { Step }
 import ./walkthrough { Walkthrough }
 
 // The first puzzle has the number `first_number`.
@@ -25,7 +26,7 @@ fn step_text(board: Board, step: Step) -> Text {
   var reason = "{step.kind.words}"
   for cell in step.cells { reason.add(" {cell_name(board, cell)}") }
   if step.kind == :what_if {
-    supposed = Mark { edge: step.marks[0].edge, is_line: not step.marks[0].is_line }
+    supposed = step.marks[0].opposite()
     reason.add(" {mark_text(board, supposed, step.cells)}")
   }
 
@@ -39,7 +40,7 @@ fn step_text(board: Board, step: Step) -> Text {
 }
 
 fn mark_text(board: Board, mark: Mark, named: [Size]) -> Text {
-  "{if mark.is_line { "line" } else { "cross" }} {edge_name(board, mark.edge, named)}"
+  "{if mark.is_fenced { "line" } else { "cross" }} {edge_name(board, mark.edge, named)}"
 }
 
 // Of an edge's two cells, this prefers one that the step has already named.
