@@ -13,14 +13,14 @@ type Chain {
 // Adds candidates until something is found. The last one was needed, so this starts again from
 // there, with the others nearest first. In the end, the chain finds nothing if any number is left
 // out.
-fn Sheet.chain_step(self, take candidates: List<Size>) -> Step? {
-  claim if result is some(step) { @can_take(step.marks) }
+fn Sheet.by_chain(self, take candidates: List<Size>) -> Finding? {
+  claim if result is some(:decides(deduction)) { @can_take(deduction.marks) }
 
   var needed = List<Size>()
   loop {
     var chain = Chain(self)
     for cell in needed { chain.link(cell) }
-    if chain.has_found { return chain.step(needed.sorted()) }
+    if chain.has_found { return chain.finding(needed.sorted()) }
 
     last = try chain.link_until_found(candidates)
     needed.push(candidates[last])
@@ -76,12 +76,12 @@ fn Sheet.finds_anything(self, edges: [Size], ways: Ways) -> Bool {
 }
 
 // Every side of a cell ends at one of its corners, so the dots know all that the chain does.
-fn Chain.step(self, take cells: List<Size>) -> Step {
-  claim @sheet.can_take(result.marks)
+fn Chain.finding(self, take cells: List<Size>) -> Finding {
+  claim if result is :decides(deduction) { @sheet.can_take(deduction.marks) }
 
   var marks = List<Mark>()
   for dot in cells.flat_map(cell => @sheet.board.cells[cell].corners) {
-    if @dot_ways[dot].is_empty() { return Step { kind: :chain, cells } }
+    if @dot_ways[dot].is_empty() { return :impossible(:by(:chain, cells)) }
     for mark in @sheet.verdicts(@sheet.board.dots[dot].edges, @dot_ways[dot]) {
       // In a trial, an edge's two dots may disagree. The first decides it, and a later step finds
       // that this is impossible.
@@ -89,5 +89,5 @@ fn Chain.step(self, take cells: List<Size>) -> Step {
     }
   }
 
-  Step { kind: :chain, cells, marks }
+  :decides(Deduction { rule: :chain, cells, marks })
 }

@@ -3,7 +3,7 @@ import codec
 import sha256
 import server/scenarios { CommandResult, main_host, read_file, run_command }
 import ./listing { listed_files, listing }
-import ./sheet { StepKind }
+import ./step { Rule }
 
 fn with_tool(scene: fn()) {
   scenarios.run(main, autostart: false, files: [("taken", "")], scene)
@@ -215,8 +215,8 @@ test "the steps begin by explaining their grid's names, and every kind" with sce
       read_file("a/{grid.name}-4x4-mixed-count1-seed1-page001-steps.txt") else panic("no steps")
     guide = text.cut_text("No. 1: ").0
     expect grid.side_names().all(side => guide.contains(side))
-    for kind in StepKind.all {
-      expect guide.contains("\n\"{kind.words}\"") and guide.contains("\n    {kind.words}")
+    for kind in Rule.all.map(rule => rule.words) + ["what if"] {
+      expect guide.contains("\n\"{kind}\"") and guide.contains("\n    {kind}")
     }
   })
 }

@@ -6,27 +6,8 @@ import ./board { Board, Point }
 import ./corner { Corner }
 import ./fence { Mark }
 import ./solver { Clues, Level, Refutation }
+import ./step { Deduction, Finding, Rule, Step, Trial }
 import ./ways { Ways }
-
-// The simplest comes first. `level` is the lowest grade that may use it.
-pub table StepKind | words: Str | level: Level {
-  dots             | "dots"     | :easy
-  count            | "count"    | :easy
-  closing          | "loop"     | :easy
-  corners          | "corners"  | :easy
-  chain            | "chain"    | :medium
-  what_if          | "what if"  | :hard
-}
-
-// A step relies on the numbers in `cells`. One with no marks has found that the sheet is
-// impossible.
-pub data Step {
-  kind: StepKind,
-  cells: List<Size> = [],
-  marks: List<Mark> = [],
-  dot: Size? = none,       // Where `dots` found it impossible.
-  trial: List<Step> = [],  // What follows if the mark of a `what if` were the other way.
-}
 
 pub type Sheet {
   board: read Board,
@@ -108,17 +89,17 @@ fn Sheet.join(edit self, from: Size, to: Size) {
   @far_ends[tail] = head
 }
 
-// Returns a step of the simplest kind that finds anything, short of a `what if`.
-pub fn Sheet.next_step(self) -> Step? { @simplest_step(@numbered, @numbered) }
+// Uses the simplest rule that finds anything.
+pub fn Sheet.next_finding(self) -> Finding? { @simplest_finding(@numbered, @numbered) }
 
-fn Sheet.simplest_step(self, for_corners: [Size], for_chain: [Size]) -> Step? {
-  claim if result is some(step) { @can_take(step.marks) }
+fn Sheet.simplest_finding(self, for_corners: [Size], for_chain: [Size]) -> Finding? {
+  claim if result is some(:decides(deduction)) { @can_take(deduction.marks) }
 
-  @dots_step()
-    else @count_step()
-    else @closing_step()
-    else @corners_step(for_corners)
-    else @chain_step(for_chain)
+  @by_dots()
+    else @by_count()
+    else @by_closing()
+    else @by_corners(for_corners)
+    else @by_chain(for_chain)
 }
 
 // Returns the open edges about which all of these ways agree.
@@ -136,10 +117,10 @@ fn Sheet.verdicts(self, edges: [Size], ways: Ways) -> List<Mark> {
   marks
 }
 
-fn Sheet.dots_step(self) -> Step? {
-  claim if result is some(step) { @can_take(step.marks) }
+fn Sheet.by_dots(self) -> Finding? {
+  claim if result is some(:decides(deduction)) { @can_take(deduction.marks) }
 
-  if @dot_ways.find_where(ways => ways.is_empty()) is some(dot) { return Step { kind: :dots, dot } }
+  if @dot_ways.find_where(ways => ways.is_empty()) is some(dot) { return :impossible(:at_dot(dot)) }
 
   var waiting = List<Size>()
   for index, dot in reverse @board.dots {
@@ -164,36 +145,36 @@ fn Sheet.dots_step(self) -> Step? {
     }
   }
 
-  Step { kind: :dots, marks }
+  :decides(Deduction { rule: :dots, marks })
 }
 
-fn Sheet.count_step(self) -> Step? {
-  claim if result is some(step) { @can_take(step.marks) }
+fn Sheet.by_count(self) -> Finding? {
+  claim if result is some(:decides(deduction)) { @can_take(deduction.marks) }
 
   for cell in @numbered {
-    if @number_step(:count, cell, @cell_ways[cell]) is some(step) { return step }
+    if @by_number(:count, cell, @cell_ways[cell]) is some(finding) { return finding }
   }
 
   none
 }
 
-fn Sheet.corners_step(self, candidates: [Size]) -> Step? {
-  claim if result is some(step) { @can_take(step.marks) }
+fn Sheet.by_corners(self, candidates: [Size]) -> Finding? {
+  claim if result is some(:decides(deduction)) { @can_take(deduction.marks) }
 
   for cell in candidates {
     ways = @read_with_corners(cell, @cell_ways[cell], @dot_ways)
-    if @number_step(:corners, cell, ways) is some(step) { return step }
+    if @by_number(:corners, cell, ways) is some(finding) { return finding }
   }
 
   none
 }
 
-fn Sheet.number_step(self, kind: StepKind, cell: Size, ways: Ways) -> Step? {
-  claim if result is some(step) { @can_take(step.marks) }
+fn Sheet.by_number(self, rule: Rule, cell: Size, ways: Ways) -> Finding? {
+  claim if result is some(:decides(deduction)) { @can_take(deduction.marks) }
 
-  if ways.is_empty() { return Step { kind, cells: [cell] } }
+  if ways.is_empty() { return :impossible(:by(rule, [cell])) }
   marks = @verdicts(@board.cells[cell].sides, ways)
-  if marks.is_empty() { none } else { Step { kind, cells: [cell], marks } }
+  if marks.is_empty() { none } else { :decides(Deduction { rule, cells: [cell], marks }) }
 }
 
 // Returns those of a number's ways that each of its corners allows.
@@ -212,19 +193,20 @@ fn Sheet.corner(self, cell: Size, i: Size) -> Corner {
 }
 
 // This relies on `dots` to have found any branch.
-fn Sheet.closing_step(self) -> Step? {
-  claim if result is some(step) { @can_take(step.marks) }
+fn Sheet.by_closing(self) -> Finding? {
+  claim if result is some(:decides(deduction)) { @can_take(deduction.marks) }
 
   if @is_closed {
-    if @reason_to_stay_open(none) is some(cells) { return Step { kind: :closing, cells } }
+    if @reason_to_stay_open(none) is some(cells) { return :impossible(:by(:closing, cells)) }
     marks = @markable_edges().map(edge => Mark { edge, is_fenced: false })
-    return if marks.is_empty() { none } else { Step { kind: :closing, marks } }
+    return if marks.is_empty() { none } else { :decides(Deduction { rule: :closing, marks }) }
   }
 
   for gap, ends in @board.edges {
     if not @may_mark[gap] or @far_ends[ends.from] != ends.to { continue }
     cells = @reason_to_stay_open(gap) else continue
-    return Step { kind: :closing, cells, marks: [Mark { edge: gap, is_fenced: false }] }
+    marks: List<Mark> = [Mark { edge: gap, is_fenced: false }]
+    return :decides(Deduction { rule: :closing, cells, marks })
   }
 
   none

@@ -19,6 +19,15 @@ fn Sheet.sides_of(self, cell: Int) -> Text {
     .join("")
 }
 
+// Returns the rule that found this, and the cells whose numbers it relied on.
+fn reason(finding: Finding) -> (Rule, List<Size>) {
+  match finding {
+    :decides(deduction) => (deduction.rule, deduction.cells)
+    :impossible(:at_dot(_)) => (:dots, [])
+    :impossible(:by(rule, cells)) => (rule, cells)
+  }
+}
+
 // Marks some cells' sides and takes a step. Returns its reason, and then the sides of `shown`.
 fn step_after(text: Str, drawn: [(Int, Str)], shown: Int) -> Text {
   (board, clues) = read_puzzle(text)
@@ -31,10 +40,11 @@ fn step_after(text: Str, drawn: [(Int, Str)], shown: Int) -> Text {
     }
   }
 
-  step = sheet.next_step() else return "stuck"
-  for mark in step.marks { sheet.mark(mark) }
-  outcome: Text = if step.marks.is_empty() { "impossible" } else { sheet.sides_of(shown) }
-  "{step.kind.words} {step.cells} {outcome}"
+  finding = sheet.next_finding() else return "stuck"
+  (rule, cells) = reason(finding)
+  :decides(deduction) = finding else return "{rule.words} {cells} impossible"
+  for mark in deduction.marks { sheet.mark(mark) }
+  "{rule.words} {cells} {sheet.sides_of(shown)}"
 }
 
 test "dots come first, and are followed as far as they go" {
@@ -84,7 +94,7 @@ test "a step holds for every loop that fits the marks and just the numbers that 
   set_time_limit(120s)
   board = Board(each(Grid.all), 4, 3)
   loops = model.all_loops(board)
-  var rng = random.new(1), seen = Set<(StepKind, Bool)>()
+  var rng = random.new(1), seen = Set<(Rule, Bool)>()
   for _ in 0..150 {
     counts = loops[rng.below(loops.size)].counts
     clues: Clues = counts.map(count => if rng.below(3) == 0 { some(count) } else { none })
@@ -94,23 +104,24 @@ test "a step holds for every loop that fits the marks and just the numbers that 
     }
 
     var left = loops.filter(it => sheet.agrees_with(it))
-    while sheet.next_step() is some(step) {
-      seen.add((step.kind, step.marks.is_empty()))
-      fitting = left.filter(it => step.cells.all(cell => clues[cell] == it.counts[cell]))
-      if step.marks.is_empty() {
+    while sheet.next_finding() is some(finding) {
+      (rule, cells) = reason(finding)
+      seen.add((rule, finding is :impossible(_)))
+      fitting = left.filter(it => cells.all(cell => clues[cell] == it.counts[cell]))
+      :decides(deduction) = finding else {
         expect fitting.is_empty()
         break
       }
 
-      for mark in step.marks { sheet.mark(mark) }
+      for mark in deduction.marks { sheet.mark(mark) }
       expect fitting.all(it => sheet.agrees_with(it))
       left.retain(it => sheet.agrees_with(it))
     }
   }
 
   // A part of an impossible chain nearly always decides an edge first, so that has its own test.
-  for kind in StepKind.all.filter(kind => kind != :what_if) {
-    expect seen.has((kind, false)) and (seen.has((kind, true)) or kind == :chain)
+  for rule in Rule.all {
+    expect seen.has((rule, false)) and (seen.has((rule, true)) or rule == :chain)
   }
 }
 
@@ -125,8 +136,8 @@ fn Sheet.agrees_with(self, answer: model.Loop) -> Bool {
 test "a what if shows just the edges that its contradiction needs" {
   (board, clues) = read_puzzle("..... ..... .33.. ..... ....1")
   var sheet = Sheet(board, clues)
-  while sheet.next_step() is some(step) {
-    for mark in step.marks { sheet.mark(mark) }
+  while sheet.next_finding() is some(:decides(deduction)) {
+    for mark in deduction.marks { sheet.mark(mark) }
   }
 
   left = board.cells[11].sides[3]
@@ -134,7 +145,9 @@ test "a what if shows just the edges that its contradiction needs" {
   supposed = Mark { edge: left, is_fenced: false }
   step = sheet.what_if([Refutation { supposed, followed: every_edge }], :expert)
     else panic("the edge is open")
-  expect step.marks == [Mark { edge: left, is_fenced: true }]
-  expect step.trial.map(it => "{it.kind.words} {it.cells} {it.marks.size}").join(", ")
-    == "count [11] 3, dots [] 2, count [12] 0"
+  expect step.marks() == [Mark { edge: left, is_fenced: true }]
+  :what_if(_, trial) = step else panic("it's a what if")
+  expect trial.deductions.map(it => "{it.rule.words} {it.cells} {it.marks.size}").join(", ")
+    == "count [11] 3, dots [] 2"
+  expect trial.contradiction == :by(:count, [12])
 }

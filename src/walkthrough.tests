@@ -20,9 +20,11 @@ test "the steps decide each edge once, as in the key, and need just the grade" (
   })
 
   steps = Walkthrough(puzzle).steps
-  expect steps.flat_map(step => step.marks).sorted_by(mark => mark.edge) == key
-  expect steps.map(step => Int(step.kind.level)).max() == min(Int(level), Int(Level.hard))
+  expect steps.flat_map(step => step.marks()).sorted_by(mark => mark.edge) == key
+  expect steps.map(step => Int(step.level())).max() == min(Int(level), Int(Level.hard))
 
   // The solver's trials may pass their length by a few edges (solver.tests).
-  expect steps.all(step => step.trial.sum(it => it.marks.size) <= level.trial_length + 6)
+  for step in steps {
+    if step is :what_if(_, trial) { expect trial.edges().size <= level.trial_length + 6 }
+  }
 }

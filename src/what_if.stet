@@ -3,7 +3,7 @@ part of sheet
 
 // Takes the first of these trials whose edge is still open.
 pub fn Sheet.what_if(self, refutations: [Refutation], level: Level) -> Step? {
-  claim if result is some(step) { @can_take(step.marks) }
+  claim if result is some(step) { @can_take(step.marks()) }
 
   refutation = try refutations.first_where(it => @is_open(it.supposed.edge))
   supposed = refutation.supposed
@@ -17,21 +17,19 @@ pub fn Sheet.what_if(self, refutations: [Refutation], level: Level) -> Step? {
     trial = sheet.follow(edges, sheet.numbered, sheet.numbered)
       else panic("the steps have all of the solver's rules")
     edges = sheet.needed_edges(trial, level)
-    if edges.size == trial.sum(step => step.marks.size) {
-      return Step { kind: :what_if, marks: [supposed.opposite()], trial }
-    }
+    if edges.size == trial.edges().size { return :what_if(supposed, trial) }
   }
 }
 
 // Leaves out each edge that the contradiction can do without.
-fn Sheet.needed_edges(self, trial: [Step], level: Level) -> List<Size> {
-  marked = trial.flat_map(step => step.marks).map(mark => mark.edge)
+fn Sheet.needed_edges(self, trial: Trial, level: Level) -> List<Size> {
+  marked = trial.edges()
 
   // Reading more numbers' corners puts one hard step in the place of a few simple ones. That's
   // only worth it for a trial that's long for its level.
   is_long = marked.size > level.trial_length
-  for_corners = if is_long { copy @numbered } else { cells_named_by(:corners, trial) }
-  for_chain = if is_long { copy @numbered } else { cells_named_by(:chain, trial) }
+  for_corners = if is_long { copy @numbered } else { trial.cells_read_by(:corners) }
+  for_chain = if is_long { copy @numbered } else { trial.cells_read_by(:chain) }
   var needed = copy marked
   for spare in reverse marked {
     fewer = needed.filter(edge => edge != spare)
@@ -41,18 +39,19 @@ fn Sheet.needed_edges(self, trial: [Step], level: Level) -> List<Size> {
   needed
 }
 
-fn cells_named_by(kind: StepKind, steps: [Step]) -> List<Size> {
-  steps.filter(step => step.kind == kind).flat_map(step => step.cells)
-}
-
-// Returns steps that mark only these edges and end in a contradiction, if there are any.
-fn Sheet.follow(self, edges: [Size], for_corners: [Size], for_chain: [Size]) -> List<Step>? {
-  var sheet = Sheet { ..self, may_mark: List.filled(@marks.size, false) }, steps = List<Step>()
+// Returns a trial that marks only these edges, if they lead to a contradiction.
+fn Sheet.follow(self, edges: [Size], for_corners: [Size], for_chain: [Size]) -> Trial? {
+  var sheet = Sheet { ..self, may_mark: List.filled(@marks.size, false) }
   for edge in edges { sheet.may_mark[edge] = @is_open(edge) }
+
+  var deductions = List<Deduction>()
   loop {
-    step = try sheet.simplest_step(for_corners, for_chain)
-    for mark in step.marks { sheet.mark(mark) }
-    steps.push(step)
-    if step.marks.is_empty() { return steps }
+    match take try sheet.simplest_finding(for_corners, for_chain) {
+      :decides(deduction) => {
+        for mark in deduction.marks { sheet.mark(mark) }
+        deductions.push(deduction)
+      }
+      :impossible(contradiction) => return Trial { deductions, contradiction }
+    }
   }
 }

@@ -2,7 +2,7 @@
 import ./board { Board }
 import ./fence { Mark }
 import ./guide
-import ./sheet { Step }
+import ./step { Contradiction, Deduction, Rule, Step }
 import ./walkthrough { Walkthrough }
 
 // The first puzzle has the number `first_number`.
@@ -13,30 +13,44 @@ pub fn steps_text(first_number: Int, walkthroughs: [Walkthrough]) -> Text {
   for index, walkthrough in walkthroughs {
     board = walkthrough.puzzle.board
     text.add("\nNo. {first_number + index}: {walkthrough.puzzle.grade.name}\n")
-    for earlier, step in walkthrough.steps {
-      text.add("{earlier + 1}. {step_text(board, step)}\n")
-      for inner in step.trial { text.add("    {step_text(board, inner)}\n") }
-    }
+    for earlier, step in walkthrough.steps { text.add("{earlier + 1}. {step_text(board, step)}\n") }
   }
 
   text
 }
 
+// A `what if` has its trial on indented lines below it.
 fn step_text(board: Board, step: Step) -> Text {
-  var reason = "{step.kind.words}"
-  for cell in step.cells { reason.add(" {cell_name(board, cell)}") }
-  if step.kind == :what_if {
-    supposed = step.marks[0].opposite()
-    reason.add(" {mark_text(board, supposed, step.cells)}")
+  match step {
+    :deduction(deduction) => deduction_text(board, deduction)
+    :what_if(supposed, trial) => {
+      decided = mark_text(board, supposed.opposite(), [])
+      var text = "what if {mark_text(board, supposed, [])}: {decided}"
+      for deduction in trial.deductions { text.add("\n    {deduction_text(board, deduction)}") }
+      "{text}\n    {contradiction_text(board, trial.contradiction)}"
+    }
   }
+}
 
-  if step.dot is some(dot) {
-    edges = board.dots[dot].edges[..2].map(edge => edge_name(board, edge, step.cells))
-    return "{reason}: impossible where {edges[0]} meets {edges[1]}"
+fn deduction_text(board: Board, deduction: Deduction) -> Text {
+  marks = deduction.marks.map(mark => mark_text(board, mark, deduction.cells))
+  "{reason_text(board, deduction.rule, deduction.cells)}: {marks.join(", ")}"
+}
+
+fn contradiction_text(board: Board, contradiction: Contradiction) -> Text {
+  match contradiction {
+    :at_dot(dot) => {
+      edges = board.dots[dot].edges[..2].map(edge => edge_name(board, edge, []))
+      "{Rule.dots.words}: impossible where {edges[0]} meets {edges[1]}"
+    }
+    :by(rule, cells) => "{reason_text(board, rule, cells)}: impossible"
   }
+}
 
-  if step.marks.is_empty() { return "{reason}: impossible" }
-  "{reason}: {step.marks.map(mark => mark_text(board, mark, step.cells)).join(", ")}"
+fn reason_text(board: Board, rule: Rule, cells: [Size]) -> Text {
+  var text = "{rule.words}"
+  for cell in cells { text.add(" {cell_name(board, cell)}") }
+  text
 }
 
 fn mark_text(board: Board, mark: Mark, named: [Size]) -> Text {
