@@ -38,8 +38,8 @@ data File { ending: Text, contents: Text }
 // Returns a page's files in the order that they're listed, which begins with its puzzles.
 fn files_of(page: Page, has_hints: Bool) -> List<File> {
   var files: List<File> = [
-    File { ending: "puzzles.svg", contents: page.svg(:puzzles) },
-    File { ending: "keys.svg", contents: page.svg(:keys) },
+    File { ending: "puzzles.svg", contents: page.puzzles_svg() },
+    File { ending: "keys.svg", contents: page.keys_svg() },
   ]
 
   if has_hints {

@@ -13,23 +13,36 @@ const backdrop_border = 22  // This is in a board's units.
 // The puzzles that share a page. The first of them has the number `first_number`.
 pub data Page { number: Int, first_number: Int, layout: Layout, puzzles: List<Puzzle>, seed: Int }
 
-pub table Kind | subtitle: Str | explanation: Str {
-  puzzles      | "Puzzles"     | "Join neighboring dots into one closed loop that never branches or touches itself."
-  keys         | "Keys"        | "The inside of each loop is shaded."
+// The kinds of page, with the words at the top of each and the two lines at its foot.
+table Kind | subtitle: Str | advice: Str    | legend: Str {
+  puzzles  | "Puzzles"     | puzzles_advice | numbers_legend
+  keys     | "Keys"        | keys_advice    | numbers_legend
+  hints    | "Hints"       | hints_advice   | steps_legend
 }
 
-pub fn Page.svg(self, kind: Kind) -> Text {
-  // A key's loop is never drawn on a page of puzzles.
-  claim if kind == :puzzles { shaded_fence never called }
+const puzzles_advice =
+  "Join neighboring dots into one closed loop that never branches or touches itself."
 
-  footer = (kind.explanation, "Each number tells how many sides of its cell the loop uses.")
-  @document(kind.subtitle, footer, (index, _) => {
+const keys_advice = "The inside of each loop is shaded."
+const hints_advice = "Find the lowest-numbered edge that you haven't decided. Read that step only if you're still stuck."
+const numbers_legend = "Each number tells how many sides of its cell the loop uses."
+const steps_legend = "Small numbers are steps. r2c3 is row 2, third cell from that row's left."
+
+pub fn Page.puzzles_svg(self) -> Text {
+  // A key's loop is never drawn on a page of puzzles.
+  claim shaded_fence never called
+
+  @document(:puzzles, (index, _) => {
     puzzle = @puzzles[index]
-    var layers: List<Html> = [backdrop(puzzle.board, backdrop_border)]
-    if puzzle.board.grid == :honeycomb { layers.push(guides(puzzle.board)) }
-    layers.push(dots(puzzle.board))
-    if kind == :keys { layers.push(shaded_fence(puzzle.board, puzzle.fence)) }
-    layers + [numbers(puzzle.board, puzzle.clues)]
+    blank_board(puzzle.board) + [numbers(puzzle.board, puzzle.clues)]
+  })
+}
+
+pub fn Page.keys_svg(self) -> Text {
+  @document(:keys, (index, _) => {
+    puzzle = @puzzles[index]
+    blank_board(puzzle.board)
+      + [shaded_fence(puzzle.board, puzzle.fence), numbers(puzzle.board, puzzle.clues)]
   })
 }
 
@@ -37,14 +50,10 @@ pub fn Page.svg(self, kind: Kind) -> Text {
 pub fn Page.hints_svg(self, step_numbers: [List<Int>]) -> Text {
   require step_numbers.size == @puzzles.size
 
-  // Nor is it drawn on a page of hints.
+  // A key's loop is never drawn on a page of hints.
   claim shaded_fence never called
 
-  footer = (
-    "Find the lowest-numbered edge that you haven't decided. Read that step only if you're still stuck.",
-    "Small numbers are steps. r2c3 is row 2, third cell from that row's left.",
-  )
-  @document("Hints", footer, (index, cell_size) => {
+  @document(:hints, (index, cell_size) => {
     board = @puzzles[index].board
     [
       backdrop(board, hint_map.border(cell_size)),
@@ -59,12 +68,7 @@ pub fn Page.hints_svg(self, step_numbers: [List<Int>]) -> Text {
 
 // `draw` is given a puzzle's index and its cells' width on paper, and draws in the board's own
 // units.
-fn Page.document(
-  self,
-  subtitle: Str,
-  footer: (Str, Str),
-  draw: fn(Int, Int) -> List<Html>,
-) -> Text {
+fn Page.document(self, kind: Kind, draw: fn(Int, Int) -> List<Html>) -> Text {
   var figures = List<Html>()
   for index, puzzle in @puzzles {
     place = @layout.place(puzzle.board.extent(), index)
@@ -79,11 +83,11 @@ fn Page.document(
     {print_style()}
     <rect width='{page_width}' height='{page_height}' fill='#fff'/>
     <text x='{margin}' y='{margin + 50}' font-size='64' font-weight='bold'>One Loop Around Numbers</text>
-    <text x='{right}' y='{margin + 50}' font-size='40' text-anchor='end'>{subtitle}, page {@number}</text>
+    <text x='{right}' y='{margin + 50}' font-size='40' text-anchor='end'>{kind.subtitle}, page {@number}</text>
     <line x1='{margin}' y1='{margin + 85}' x2='{right}' y2='{margin + 85}' stroke='#1d2733' stroke-width='3'/>
     {figures}<g font-size='32' fill='#5b6672'>
-    <text x='{margin}' y='{bottom - 22}'>{footer.0}</text>
-    <text x='{margin}' y='{bottom + 22}'>{footer.1}</text>
+    <text x='{margin}' y='{bottom - 22}'>{kind.advice}</text>
+    <text x='{margin}' y='{bottom + 22}'>{kind.legend}</text>
     <text x='{right}' y='{bottom + 22}' text-anchor='end'>Seed {@seed}</text>
     </g>
     </svg>
@@ -124,6 +128,14 @@ fn caption(number: Int, puzzle: Puzzle, place: Place) -> Html {
 fn figure(layers: [Html], place: Place) -> Html {
   scale = F64(place.cell_size) / F64(cell_width)
   "<g class='board' transform='translate({place.left} {place.top}) scale({scale})'>\n{layers}</g>\n"
+}
+
+// The layers that lie under a puzzle's numbers, and under its key's loop.
+fn blank_board(board: Board) -> List<Html> {
+  var layers: List<Html> = [backdrop(board, backdrop_border)]
+  if board.grid == :honeycomb { layers.push(guides(board)) }
+  layers.push(dots(board))
+  layers
 }
 
 // Without it, the dots of boards that are side by side look like one board.

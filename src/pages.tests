@@ -10,7 +10,7 @@ fn sample_page(grid: Grid) -> Page {
 
 test "a page names each puzzle and its grade, and shows just its numbers" {
   page = sample_page(each(Grid.all))
-  svg = page.svg(each(Kind.all))
+  svg = each(page.puzzles_svg(), page.keys_svg())
   for words in ["page 3<", "Seed 42<", "No. 7<", ">easy<", "No. 8<", ">hard<"] {
     expect svg.count(words) == 1
   }
@@ -23,8 +23,8 @@ test "a page names each puzzle and its grade, and shows just its numbers" {
 
 test "only the keys show the fences" {
   page = sample_page(each(Grid.all))
-  expect page.svg(:puzzles).count("<polygon") == 0
-  expect page.svg(:keys).count("<polygon") == 2
+  expect page.puzzles_svg().count("<polygon") == 0
+  expect page.keys_svg().count("<polygon") == 2
 }
 
 test "a page of hints has each puzzle's caption, labels and steps, and no fence" {
