@@ -84,14 +84,6 @@ fn Batch.page(self, number: Int, edit memory: Memory) -> Page {
   if @share is some(share) { @filled_page(page, share, edit memory) } else { page }
 }
 
-// The name has all that decides a page's contents. So batches can share a folder, and one never
-// replaces another's puzzles or keys.
-pub fn Batch.file_name(self, page: Int, ending: Str) -> Text {
-  level = @level?.name else "mixed"
-  share = if @share is some(percent) { "-numbers{percent}" } else { "" }
-  "{@grid.name}-{@size}-{level}{share}-count{@count}-seed{@seed}-page{page.zero_pad(3)}-{ending}"
-}
-
 // The level is mixed in, or an easy puzzle's key would give away a hard one with the same seed.
 fn stream_index(number: Int, level: Level) -> Int { (number - 1) * Level.all.size + Int(level) }
 

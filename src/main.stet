@@ -1,13 +1,11 @@
 import cli
 import io
-import parallel
 import ./batch { Batch, Count, Percent, Seed }
 import ./board { Grid }
 import ./board_size { BoardSize }
+import ./page_files { File, PageFiles }
 import ./pages { Page }
 import ./solver { Level }
-import ./walkthrough { Walkthrough }
-import ./wording
 
 // Makes loop puzzles, and saves them and their keys as SVG pages.
 data Options {
@@ -33,41 +31,22 @@ Options is cli.Cli {
 // These are short enough to type, and many enough that a batch is unlikely to come twice.
 const random_seeds = 1_000_000_000
 
-data File { ending: Text, contents: Text }
-
-// Returns a page's files in the order that they're listed, which begins with its puzzles.
-fn files_of(page: Page, has_hints: Bool) -> List<File> {
-  var files: List<File> = [
-    File { ending: "puzzles.svg", contents: page.puzzles_svg() },
-    File { ending: "keys.svg", contents: page.keys_svg() },
-  ]
-
-  if has_hints {
-    walkthroughs = parallel.map(page.puzzles, puzzle => Walkthrough(puzzle))
-    map = page.hints_svg(walkthroughs.map(walkthrough => walkthrough.step_numbers()))
-    files.push(File { ending: "hints.svg", contents: map })
-    steps = wording.steps_text(page.first_number, walkthroughs)
-    files.push(File { ending: "steps.txt", contents: steps })
-  }
-
-  files
-}
-
 fn save_batch(batch: Batch, has_hints: Bool, folder: Path) {
   io.make_folders(folder)
   batch.each_page(page => {
-    files = files_of(page, has_hints)
+    files = PageFiles(batch, page, has_hints)
 
     // The puzzles go last, so that a run that's cut short leaves none without its key or its hints.
-    for turn in 1..=files.size {
-      file = files[turn % files.size]
-      io.save("{folder}/{batch.file_name(page.number, file.ending)}", file.contents)
-    }
+    for aid in files.aids { save(folder, aid) }
+    save(folder, files.puzzles)
 
-    for file in files { Console.print(batch.file_name(page.number, file.ending)) }
+    Console.print(files.puzzles.name)
+    for aid in files.aids { Console.print(aid.name) }
     print_grades(page)
   })
 }
+
+fn save(folder: Path, file: File) { io.save("{folder}/{file.name}", file.contents) }
 
 fn print_grades(page: Page) {
   for index, puzzle in page.puzzles {
