@@ -1,5 +1,5 @@
 #!/usr/bin/env python3
-"""Prints pages of the built program, $PROGRAM, from Chromium with its default settings."""
+"""Prints the built program's pages from Chromium with its default settings."""
 import math
 import os
 import re
@@ -8,6 +8,8 @@ import subprocess
 import sys
 import zlib
 from pathlib import Path
+
+from support.program import make
 
 
 def print_to_pdf(svg):
@@ -40,8 +42,8 @@ if not shutil.which("chromium"):
     Path(os.environ["SKIP_FILE"]).write_text("Chromium isn't installed")
     sys.exit()
 
-for options in ("pages --seed 1", "pages --seed 1 -g honeycomb -s 30 -n 1"):
-    subprocess.run([os.environ["PROGRAM"], *options.split(), "--hints"], check=True, stdout=subprocess.DEVNULL)
+make("pages", "--seed 1 --hints")
+make("pages", "--seed 1 -g honeycomb -s 30 -n 1 --hints")
 
 paths = sorted(Path("pages").glob("*.svg"))
 assert len(paths) == 6

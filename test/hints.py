@@ -5,12 +5,12 @@ The puzzle, its key and its map come from the pages. The kinds of step are worke
 the words of README.md.
 """
 import itertools
-import os
 import re
-import subprocess
 import xml.etree.ElementTree as xml
 from collections import defaultdict, namedtuple
 from pathlib import Path
+
+from support.program import make
 
 SVG = "{http://www.w3.org/2000/svg}"
 KINDS = ["dots", "count", "loop", "corners", "chain", "what if"]
@@ -246,14 +246,9 @@ def groups(path, kind):
     return [group for group in xml.parse(path).getroot() if group.get("class") == kind]
 
 
-def run(folder, options):
-    return subprocess.check_output([os.environ["PROGRAM"], folder, *options.split()], text=True)
-
-
 def check(grid, columns, rows, options, checks_simplest=True):
     folder = Path(f"{grid}-{columns}x{rows}")
-    print(folder, options)
-    listing = run(folder, f"-g {grid} -s {columns}x{rows} --hints {options}")
+    listing = make(folder, f"-g {grid} -s {columns}x{rows} --hints {options}")
     check_pages(grid, columns, rows, folder, listing, checks_simplest)
 
 

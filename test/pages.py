@@ -1,14 +1,15 @@
 #!/usr/bin/env python3
-"""Runs the built program, $PROGRAM, and checks its SVG pages as a reader would.
+"""Checks the built program's puzzles and keys as a reader would.
 
 All that this knows about a puzzle comes from the picture: it finds the edges and the cells from
 where the dots are, and counts the answers by a search of its own.
 """
 import os
 import re
-import subprocess
 import xml.etree.ElementTree as xml
 from collections import Counter
+
+from support.program import make
 
 SVG = "{http://www.w3.org/2000/svg}"
 LEVELS = ["easy", "medium", "hard", "expert"]
@@ -142,12 +143,12 @@ def read_figures(path, grid):
 
 def check(grid, columns, rows, levels, counts_answers=True, share=None):
     folder = f"{grid}-{columns}x{rows}-{share}"
-    options = f"-g {grid} -s {columns}x{rows} -n {len(levels)} --seed 1".split()
+    options = f"-g {grid} -s {columns}x{rows} -n {len(levels)} --seed 1"
     if len(set(levels)) == 1:
-        options += ["--level", levels[0]]
+        options += f" --level {levels[0]}"
     if share:
-        options += ["--numbers", str(share)]
-    printed = subprocess.check_output([os.environ["PROGRAM"], folder, *options], text=True)
+        options += f" --numbers {share}"
+    printed = make(folder, options)
 
     puzzles, keys, listing = [], [], []
     names = sorted(os.listdir(folder))

@@ -1,16 +1,16 @@
 #!/usr/bin/env python3
-"""Checks how the pages of the built program, $PROGRAM, would look on paper.
+"""Checks how the built program's pages would look on paper.
 
 Lengths are in millimeters, and come from the pages alone.
 """
 import glob
 import itertools
 import math
-import os
 import re
-import subprocess
 import xml.etree.ElementTree as xml
 from collections import defaultdict, namedtuple
+
+from support.program import make
 
 SVG = "{http://www.w3.org/2000/svg}"
 PIPS = {"easy": "*---", "medium": "**--", "hard": "***-", "expert": "****"}
@@ -216,9 +216,7 @@ def check_page(path, check_one_board):
 
 def check(grid, size, count, options=""):
     folder = f"{grid}-{size}-{count}"
-    print(folder)
-    options = f"-g {grid} -s {size} -n {count} --seed {2**63 - 1} --hints {options}".split()
-    subprocess.run([os.environ["PROGRAM"], folder, *options], check=True, stdout=subprocess.DEVNULL)
+    make(folder, f"-g {grid} -s {size} -n {count} --seed {2**63 - 1} --hints {options}")
 
     boards = 0
     for path in glob.glob(f"{folder}/*-puzzles.svg"):

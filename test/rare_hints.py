@@ -3,14 +3,14 @@
 import re
 from pathlib import Path
 
-from hints import check_pages, run
+from hints import check_pages
+from support.program import make
 
 
 def check_with_and_without(grid, columns, rows, options, last_counts):
     """Hints change no puzzle or key. The last page, which has these counts, is read in full."""
     options = f"-g {grid} -s {columns}x{rows} {options}"
-    print(options)
-    plain, listing = run("without", options), run("with", f"{options} --hints")
+    plain, listing = make("without", options), make("with", f"{options} --hints")
     assert listing == re.sub(r"(.*)-keys.svg\n", r"\g<0>\1-hints.svg\n\1-steps.txt\n", plain)
     for name in re.findall(r".*\.svg", plain):
         assert Path("with", name).read_bytes() == Path("without", name).read_bytes(), name
