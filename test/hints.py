@@ -11,28 +11,16 @@ from collections import defaultdict, namedtuple
 from pathlib import Path
 
 from support.program import make
+from support.shapes import GRIDS, SIDES, corners_around, edges_around
+from support.svg import SVG, groups, read_guides, read_numbers, read_points, read_texts
 
-SVG = "{http://www.w3.org/2000/svg}"
 KINDS = ["dots", "count", "loop", "corners", "chain", "what if"]
 HARDEST = {"easy": "corners", "medium": "chain", "hard": "what if", "expert": "what if"}
 LONGEST_TRIAL = {"hard": 8 + 6, "expert": 32 + 6}  # A trial finishes the dot or cell that it's at.
 IMPOSSIBLE = "impossible"
 
-# Each side, clockwise, and the corner that it starts from.
-SIDES = {
-    "square": {"top": (-50, -50), "right": (50, -50), "bottom": (50, 50), "left": (-50, 50)},
-    "honeycomb": {
-        "upper-left": (-50, -29), "upper-right": (0, -58), "right": (50, -29),
-        "lower-right": (50, 29), "lower-left": (0, 58), "left": (-50, 29),
-    },
-}
-
 # `marks` maps edges to whether they're lines, in the order given, or is IMPOSSIBLE.
 Step = namedtuple("Step", "kind cells marks supposed trial")
-
-
-def edges_around(points):
-    return [frozenset(pair) for pair in zip(points, points[1:] + points[:1])]
 
 
 class Puzzle:
@@ -44,7 +32,7 @@ class Puzzle:
                 cell = f"r{row + 1}c{column + 1}"
                 x, y = 100 * column + 50 + 50 * indent, 100 * row + 50 if grid == "square" else 87 * row + 58
                 self.centers[cell] = x, y
-                self.sides[cell] = edges_around([(x + dx, y + dy) for dx, dy in SIDES[grid].values()])
+                self.sides[cell] = edges_around(corners_around(grid, (x, y)))
                 for side, edge in zip(SIDES[grid], self.sides[cell]):
                     self.edge_named[f"{cell} {side}"] = edge
         self.edges = set(self.edge_named.values())
@@ -210,22 +198,18 @@ def check_steps(puzzle, steps, grade, key, checks_simplest):
     assert hardest == KINDS.index(HARDEST[grade]) or grade == "easy" and hardest < KINDS.index("chain")
 
 
-def texts_in(group):
-    return [(float(text.get("x")), float(text.get("y")), text) for text in group.iter(SVG + "text")]
-
-
 def check_map(puzzle, steps, board):
     _, guides, _, _, tags, numbers, labels = board
-    strokes = [re.findall(r"(\d+),(\d+)", stroke) for stroke in guides.get("d").split("M")[1:]]
+    strokes = read_guides(guides)
     assert len(strokes) == len(puzzle.edges)
-    assert {frozenset((int(x), int(y)) for x, y in ends) for ends in strokes} == puzzle.edges
+    assert set(map(frozenset, strokes)) == puzzle.edges
 
     # The tags come in the guides' order, and nothing but its step and its slant sets one apart.
     step_of = {edge: number for number, step in enumerate(steps, 1) for edge in step.marks}
     looks = defaultdict(set)
-    for ends, tag, (x, y, text) in zip(strokes, tags, texts_in(numbers), strict=True):
-        (ax, ay), (bx, by) = edge = [(int(x), int(y)) for x, y in ends]
-        assert int(text.text) == step_of[frozenset(edge)], "the map doesn't match the steps"
+    for ends, tag, (x, y, text) in zip(strokes, tags, read_texts(numbers), strict=True):
+        (ax, ay), (bx, by) = ends
+        assert int(text.text) == step_of[frozenset(ends)], "the map doesn't match the steps"
         assert x == (ax + bx) / 2 and 0 < y - (ay + by) / 2 < 10, "a step is off its edge"
         for shape in (tag, text):
             look = {name: value for name, value in shape.items() if name not in ("x", "y")}
@@ -233,17 +217,13 @@ def check_map(puzzle, steps, board):
             looks[shape.tag, len(text.text), (bx - ax) * (by - ay)].add(frozenset(look.items()))
     assert all(len(kinds) == 1 for kinds in looks.values()), "an edge stands out"
 
-    places = {text.text: (x, y) for x, y, text in texts_in(labels)}
+    places = {text.text: (x, y) for x, y, text in read_texts(labels)}
     assert places.keys() == {name for cell in puzzle.centers for name in re.findall(r"\D\d+", cell)}
     for name, (x, y) in places.items():
         if name[0] == "r":
             assert x < 0 and abs(y - puzzle.centers[f"{name}c1"][1]) < 20, f"{name} is off its row"
         else:
             assert y < 0 and x == puzzle.centers[f"r1{name}"][0], f"{name} is off its column"
-
-
-def groups(path, kind):
-    return [group for group in xml.parse(path).getroot() if group.get("class") == kind]
 
 
 def check(grid, columns, rows, options, checks_simplest=True):
@@ -266,10 +246,9 @@ def check_pages(grid, columns, rows, folder, listing, checks_simplest):
             assert list(map(xml.tostring, board[-2:])) == list(map(xml.tostring, hint[2:4]))
 
             puzzle = Puzzle(grid, columns, rows)
-            shown = {(x, y - 18): int(text.text) for x, y, text in texts_in(board)}
+            shown = read_numbers(board)
             puzzle.numbers = {cell: shown[at] for cell, at in puzzle.centers.items() if at in shown}
-            points = re.findall(r"(\d+),(\d+)", key.find(SVG + "polygon").get("points"))
-            loop = set(edges_around([(int(x), int(y)) for x, y in points]))
+            loop = set(edges_around(read_points(key.find(SVG + "polygon").get("points"))))
 
             heading, *lines = section.splitlines()
             headings.append(heading)
@@ -295,7 +274,7 @@ def all_but_left(grid):
 
 
 if __name__ == "__main__":
-    for grid in SIDES:
+    for grid in GRIDS:
         check(grid, 4, 4, "-n 60 --seed 1")
         check(grid, 7, 7, "-n 16 --seed 1")
         check(grid, 4, 13, "-n 4 --seed 1")

@@ -2,31 +2,17 @@
 """Checks the built program's puzzles and keys as a reader would.
 
 All that this knows about a puzzle comes from the picture: it finds the edges and the cells from
-where the dots are, and counts the answers by a search of its own.
+where the dots are, and counts the answers by a search of the tests' own.
 """
 import os
-import re
-import xml.etree.ElementTree as xml
 from collections import Counter
 
+from support.loop_counter import count_loops
 from support.program import make
+from support.shapes import GRIDS, corners_around, edges_around
+from support.svg import SVG, groups, read_guides, read_numbers, read_points
 
-SVG = "{http://www.w3.org/2000/svg}"
 LEVELS = ["easy", "medium", "hard", "expert"]
-
-# Where a cell's corners are, clockwise around its center.
-CORNERS = {
-    "square": [(-50, -50), (50, -50), (50, 50), (-50, 50)],
-    "honeycomb": [(0, -58), (50, -29), (50, 29), (0, 58), (-50, 29), (-50, -29)],
-}
-
-
-def read_points(text):
-    return [(int(x), int(y)) for x, y in re.findall(r"(-?\d+),(-?\d+)", text)]
-
-
-def edges_around(points):
-    return {frozenset(pair) for pair in zip(points, points[1:] + points[:1])}
 
 
 class Figure:
@@ -35,27 +21,22 @@ class Figure:
     def __init__(self, caption, group, grid):
         self.caption = [text.text for text in caption.iter(SVG + "text")]
         self.dots = {(int(dot.get("cx")), int(dot.get("cy"))) for dot in group.iter(SVG + "circle")}
-        self.numbers = {
-            (int(text.get("x")), int(text.get("y")) - 18): int(text.text)
-            for text in group.iter(SVG + "text")
-        }
+        self.numbers = read_numbers(group)
         self.polygons = list(group.iter(SVG + "polygon"))
 
         self.sides = {}
+        right, down = corners_around(grid, (0, 0))[0]
         for x, y in self.dots:
-            center = (x - CORNERS[grid][0][0], y - CORNERS[grid][0][1])
-            corners = [(center[0] + right, center[1] + down) for right, down in CORNERS[grid]]
+            center = x - right, y - down
+            corners = corners_around(grid, center)
             if self.dots.issuperset(corners):
-                self.sides[center] = edges_around(corners)
+                self.sides[center] = set(edges_around(corners))
         self.edges = set().union(*self.sides.values())
         assert set().union(*self.edges) == self.dots, "a dot belongs to no cell"
         assert self.numbers.keys() <= self.sides.keys(), "a number is in no cell"
 
         # Guides along only some of the edges would mislead, or give the answer away.
-        strokes = "".join(path.get("d") for path in group.iter(SVG + "path"))
-        guides = Counter(
-            frozenset(read_points(stroke)) for stroke in strokes.split("M") if stroke
-        )
+        guides = Counter(map(frozenset, read_guides(group)))
         assert guides == Counter(self.edges if grid == "honeycomb" else [])
 
     def row_lengths(self):
@@ -67,65 +48,16 @@ class Figure:
         assert polygon.get("fill") not in (None, "none")
         points = read_points(polygon.get("points"))
         assert len(set(points)) == len(points) >= 4, "the loop touches itself"
-        fence = edges_around(points)
+        fence = set(edges_around(points))
         assert fence <= self.edges, "the loop leaves the grid"
         return fence
-
-
-def count_loops(edges, numbered_sides):
-    """Counts the loops along `edges` that fit each (number, sides), with no deductions.
-
-    It sweeps along the board and tries each edge both ways. Drawings that leave the same loose ends
-    and the same unmet numbers have the same futures, so they're counted together.
-    """
-    dots = set().union(*edges)
-    is_wide = max(x for x, _ in dots) > max(y for _, y in dots)
-    order = sorted(edges, key=lambda edge: sorted(dot if is_wide else dot[::-1] for dot in edge))
-
-    loops, ahead = 0, set(edges)
-    drawings = Counter([(frozenset(), bytes(number for number, _ in numbered_sides))])
-    for edge in order:
-        ahead.remove(edge)
-        a, b = edge
-        passed_dots = edge.difference(*ahead)
-        room = {i: len(sides & ahead) for i, (_, sides) in enumerate(numbered_sides) if edge in sides}
-        extended = Counter()
-
-        def keep(far_ends, unmet, count):
-            if passed_dots.isdisjoint(far_ends) and all(unmet[i] <= room[i] for i in room):
-                extended[frozenset(far_ends.items()), bytes(unmet)] += count
-
-        for (ends, numbers), count in drawings.items():
-            # A loose end maps to its strand's other end. A dot with two lines is its own far end.
-            far_ends, unmet = dict(ends), bytearray(numbers)
-            keep(without_full(far_ends, passed_dots), unmet, count)
-            if far_ends.get(a) == a or far_ends.get(b) == b or not all(unmet[i] for i in room):
-                continue
-
-            for i in room:
-                unmet[i] -= 1
-            head, tail = far_ends.get(a, a), far_ends.get(b, b)
-            far_ends |= {a: a, b: b}
-            if head != b:
-                keep(without_full(far_ends | {head: tail, tail: head}, passed_dots), unmet, count)
-            elif not any(unmet) and not without_full(far_ends, dots):
-                loops += count
-
-        drawings = extended
-
-    return loops
-
-
-def without_full(far_ends, dots):
-    """Forgets those of `dots` that have two lines."""
-    return {dot: end for dot, end in far_ends.items() if dot != end or dot not in dots}
 
 
 def check_the_counter():
     """Compares it with OEIS A140517, the number of cycles in a square grid."""
     for size, loops in [(1, 1), (2, 13), (4, 9349), (6, 487150371)]:
         cells = [
-            edges_around([(x, y), (x + 1, y), (x + 1, y + 1), (x, y + 1)])
+            set(edges_around([(x, y), (x + 1, y), (x + 1, y + 1), (x, y + 1)]))
             for x in range(size)
             for y in range(size)
         ]
@@ -135,9 +67,7 @@ def check_the_counter():
 
 
 def read_figures(path, grid):
-    groups = xml.parse(path).getroot().findall(SVG + "g")
-    captions = [group for group in groups if group.get("class") == "caption"]
-    boards = [group for group in groups if group.get("class") == "board"]
+    captions, boards = groups(path, "caption"), groups(path, "board")
     return [Figure(caption, board, grid) for caption, board in zip(captions, boards, strict=True)]
 
 
@@ -181,7 +111,7 @@ def check(grid, columns, rows, levels, counts_answers=True, share=None):
 
 
 check_the_counter()
-for grid in ("square", "honeycomb"):
+for grid in GRIDS:
     check(grid, 6, 6, LEVELS * 4)
     check(grid, 7, 7, LEVELS * 4)
     check(grid, 8, 11, LEVELS)

@@ -11,8 +11,9 @@ import xml.etree.ElementTree as xml
 from collections import defaultdict, namedtuple
 
 from support.program import make
+from support.shapes import GRIDS
+from support.svg import SVG, read_points
 
-SVG = "{http://www.w3.org/2000/svg}"
 PIPS = {"easy": "*---", "medium": "**--", "hard": "***-", "expert": "****"}
 PAINT = {"fill", "stroke", "stroke-width", "font-size", "font-style", "text-anchor"}
 
@@ -62,8 +63,7 @@ def outline(tag, element, paint):
         width = 0.56 * size * len(element.text)
         x -= width * {"start": 0, "middle": 0.5, "end": 1}[paint.get("text-anchor", "start")]
         return [(x, y - 0.72 * size), (x + width, y)]
-    pairs = re.findall(r"(-?\d+),(-?\d+)", element.get("points") or element.get("d"))
-    return [(int(x), int(y)) for x, y in pairs]
+    return read_points(element.get("points") or element.get("d"))
 
 
 def shapes(element, inherited, left, top, scale):
@@ -230,7 +230,7 @@ def check(grid, size, count, options=""):
 
 
 # These have every layout, the largest and the smallest cells, and a last page that isn't full.
-for grid in ("square", "honeycomb"):
+for grid in GRIDS:
     for size, count in [
         ("4", 1), ("4", 4), ("4", 13), ("4x7", 6), ("7", 4), ("7", 7), ("8", 6), ("10", 4),
         ("11", 3), ("18x10", 2), ("4x20", 4), ("4x30", 4), ("30x4", 2), ("30", 1),
