@@ -1,9 +1,9 @@
 #!/usr/bin/env python3
-"""Runs the built program, $PROGRAM, with and without --hints, on puzzles that have a rare step."""
+"""Runs the built program with and without --hints, on puzzles that have a rare step."""
 import re
 from pathlib import Path
 
-from hints import check_pages
+from support.hint_checks import check_pages
 from support.program import make
 
 
