@@ -2,6 +2,9 @@
 import ./board { Board }
 import ./model
 
+// A trial finishes the dot or the cell that it's at, so it may pass its length by a few edges.
+pub const overshoot = 6
+
 // A dot or a numbered cell. Each of its choices lists edges that could be its lines.
 type Site { edges: List<Size>, choices: List<List<Size>> }
 

@@ -1,23 +1,7 @@
 import random
 import ./board { Grid }
 import ./model
-
-// Reads rows of squares such as "3. .1", where a dot is a cell with no number.
-fn read_puzzle(text: Str) -> (Board, Clues) {
-  rows = text.words().list()
-  clues = text.replace(" ", "").bytes.map(byte => byte.to_digit(10).map(digit => Int(digit)))
-  (Board(:square, rows[0].size, rows.size), clues)
-}
-
-// Shows a cell's sides clockwise from the top, as "=" for a line, "x" for a cross or "?".
-fn Sheet.sides_of(self, cell: Int) -> Text {
-  @board.cells[cell].sides
-    .map(side => match @marks[side] {
-      none => "?"
-      some(is_fenced) => if is_fenced { "=" } else { "x" }
-    })
-    .join("")
-}
+import ./notation { read_puzzle, show_sides }
 
 // Returns the rule that found this, and the cells whose numbers it relied on.
 fn reason(finding: Finding) -> (Rule, List<Size>) {
@@ -44,7 +28,7 @@ fn step_after(text: Str, drawn: [(Int, Str)], shown: Int) -> Text {
   (rule, cells) = reason(finding)
   :decides(deduction) = finding else return "{rule.words} {cells} impossible"
   for mark in deduction.marks { sheet.mark(mark) }
-  "{rule.words} {cells} {sheet.sides_of(shown)}"
+  "{rule.words} {cells} {show_sides(board.cells[shown], sheet.marks)}"
 }
 
 test "dots come first, and are followed as far as they go" {

@@ -1,32 +1,21 @@
 import random
 import ./board { Grid }
 import ./model
-import ./pencil { Pencil }
+import ./notation { read_puzzle, show_sides }
+import ./pencil { Pencil, overshoot }
 import ./puzzle { Puzzle }
 
-// Reads rows such as "3. .1", where a dot is a cell with no number.
-fn read_puzzle(grid: Grid, text: Str) -> (Board, Clues) {
-  rows = text.words().list()
-  clues = text.replace(" ", "").bytes.map(byte => byte.to_digit(10).map(digit => Int(digit)))
-  (Board(grid, rows[0].size, rows.size), clues)
-}
-
 fn outcome(grid: Grid, text: Str) -> Outcome {
-  (board, clues) = read_puzzle(grid, text)
+  (board, clues) = read_puzzle(text, grid)
   solve(board, clues, :easy)
 }
 
 // Returns what's deduced about each side of a square, clockwise from the top.
 fn sides_of(cell: Int, text: Str, level: Level = :easy) -> Text {
-  (board, clues) = read_puzzle(:square, text)
+  (board, clues) = read_puzzle(text)
   var solver = Solver(board, clues, level)
   solver.deduce(level) catch _ { return "contradiction" }
-  board.cells[cell].sides
-    .map(side => match solver.marks[side] {
-      none => "?"
-      some(is_fenced) => if is_fenced { "=" } else { "x" }
-    })
-    .join("")
+  show_sides(board.cells[cell], solver.marks)
 }
 
 test "a number is read together with its corners" {
@@ -50,7 +39,7 @@ test "threes side by side need a trial" {
 }
 
 test "a trial leaves nothing behind" {
-  (board, clues) = read_puzzle(:square, "3.2.. ..... .33.. ...0. 2....")
+  (board, clues) = read_puzzle("3.2.. ..... .33.. ...0. 2....")
   var solver = Solver(board, clues, :expert)
   solver.propagate()
   before = solver
@@ -66,7 +55,7 @@ test "a trial leaves nothing behind" {
 
 // Fences three sides of the middle cell, and returns what's then known about the fourth.
 fn fourth_side(text: Str, has_other_strand: Bool = false) -> Bool? {
-  (board, clues) = read_puzzle(:square, text)
+  (board, clues) = read_puzzle(text)
   var solver = Solver(board, clues, :easy)
   if has_other_strand { solver.decide(board.cells[0].sides[0], true) }
   for side in board.cells[12].sides[..3] { solver.decide(side, true) }
@@ -153,9 +142,6 @@ test "easy and medium decide exactly the edges that their rules do" {
 }
 
 type Trial = refuted(length: Int) | cut_short | harmless
-
-// A trial finishes the dot or the cell that it's at, so it may pass its length by a few edges.
-const overshoot = 6
 
 // Makes one trial on a copy of the solver, and has the pencil judge how that ended.
 fn judged_trial(solver: Solver, pencil: Pencil, edge: Size, is_fenced: Bool, about: Int) -> Trial {

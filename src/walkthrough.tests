@@ -1,6 +1,7 @@
 import random
 import ./board { Board, Grid }
 import ./fence { Mark }
+import ./pencil { overshoot }
 import ./solver { Level }
 
 type Side = Int where 4 <= it <= 6
@@ -23,8 +24,7 @@ test "the steps decide each edge once, as in the key, and need just the grade" (
   expect steps.flat_map(step => step.marks()).sorted_by(mark => mark.edge) == key
   expect steps.map(step => Int(step.level())).max() == min(Int(level), Int(Level.hard))
 
-  // The solver's trials may pass their length by a few edges (solver.tests).
   for step in steps {
-    if step is :what_if(_, trial) { expect trial.edges().size <= level.trial_length + 6 }
+    if step is :what_if(_, trial) { expect trial.edges().size <= level.trial_length + overshoot }
   }
 }
