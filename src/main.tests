@@ -1,4 +1,5 @@
-// These tests run the real main on a simulated machine.
+// These tests run the real main on a simulated machine. The helpers come first, and then the tests,
+// by subject.
 import codec
 import sha256
 import server/scenarios { CommandResult, main_host, read_file, run_command }
@@ -16,6 +17,85 @@ fn digest(stdout: Str) -> Text {
   codec.hex(sha256.sha256(listed_files(stdout).map(name => saved(name)).join(""))[..8])
 }
 
+const numbers_tag = "<g font-size='50'"
+
+// Returns the lines of a saved page that begin with this tag.
+fn drawn_lines(path: Str, tag: Str) -> List<Text> {
+  svg = read_file(path) else panic("a listed page is missing")
+  svg.lines().filter(line => line.starts_with(tag)).map(line => "{line}")
+}
+
+// Runs the command, and returns the line of SVG that draws each puzzle's numbers.
+fn saved_numbers(options: Str) -> List<Text> {
+  result = run_command("a {options}")
+  expect result.exit_code == 0
+
+  var numbers = List<Text>()
+  for name in result.stdout.lines() {
+    if name.ends_with("-puzzles.svg") { numbers.append(drawn_lines("a/{name}", numbers_tag)) }
+  }
+
+  numbers
+}
+
+// Runs the command with hints, and returns its first page's steps, from the first heading on.
+fn saved_steps(options: Str) -> Text {
+  result = run_command("a {options} --hints")
+  name = result.stdout.lines().first_where(line => line.ends_with("-steps.txt"))
+    else panic("no steps are listed")
+  text = read_file("a/{name}") else panic("a listed file is missing")
+  text[text.find_bytes("No. 1: ") else panic("there's no heading")..]
+}
+
+// --- Options ---
+
+test "with no options, it makes one 7x7 puzzle on squares for each level" with scenarios {
+  with_tool(() => {
+    lines = run_command("a").stdout.lines().map(line => "{line}")
+    expect lines.size == 6 and lines[0].starts_with("square-7x7-mixed-count4-seed")
+    for i, grade in ["easy", "medium", "hard", "expert"] {
+      expect lines[2 + i].starts_with("  No. {i + 1}: {grade}, ")
+      expect lines[2 + i].ends_with(" numbers in 49 cells")
+    }
+  })
+}
+
+test "the help has --numbers" with scenarios {
+  with_tool(() => {
+    expect run_command("--help").stdout.contains("--numbers PERCENT")
+  })
+}
+
+test "a wrong option exits with 2, and says which" with scenarios {
+  (option, value) = each(
+    ("--size", "3"),
+    ("--size", "31x5"),
+    ("--size", "7x31"),
+    ("--count", "0"),
+    ("--seed", "-1"),
+    ("--level", "fiendish"),
+    ("--grid", "triangle"),
+  )
+  with_tool(() => {
+    result = run_command("a {option} {value}")
+    expect result.exit_code == 2 and result.stdout == ""
+    expect result.stderr.starts_with("oneloop: {option}")
+  })
+}
+
+test "a share that isn't a whole number from 1 to 100 saves nothing" with scenarios {
+  with_tool(() => {
+    result =
+      run_command("taken/a --seed 1 --numbers={each("0", "101", "62.5", "60%", "-5", "1e2", "")}")
+
+    // Trying to save in that folder would exit with 1.
+    expect result.exit_code == 2 and result.stdout == ""
+    expect result.stderr.starts_with("oneloop: --numbers")
+  })
+}
+
+// --- Pages and seeds ---
+
 test "it saves a page of puzzles and a page of keys, and lists them" with scenarios {
   with_tool(() => {
     result = run_command("a/b --grid honeycomb --size 5x4 --level hard --count 2 --seed 9")
@@ -28,17 +108,6 @@ test "it saves a page of puzzles and a page of keys, and lists them" with scenar
     expect lines[3].starts_with("  No. 2: hard, ")
     expect read_file("a/b/{name}-puzzles.svg") is some(svg) and svg.contains("Puzzles, page 1")
     expect read_file("a/b/{name}-keys.svg") is some(keys) and keys.contains("Keys, page 1")
-  })
-}
-
-test "with no options, it makes one 7x7 puzzle on squares for each level" with scenarios {
-  with_tool(() => {
-    lines = run_command("a").stdout.lines().map(line => "{line}")
-    expect lines.size == 6 and lines[0].starts_with("square-7x7-mixed-count4-seed")
-    for i, grade in ["easy", "medium", "hard", "expert"] {
-      expect lines[2 + i].starts_with("  No. {i + 1}: {grade}, ")
-      expect lines[2 + i].ends_with(" numbers in 49 cells")
-    }
   })
 }
 
@@ -90,71 +159,7 @@ test "a shorter batch has a longer one's first puzzles, and leaves its files alo
   })
 }
 
-test "a wrong option exits with 2, and says which" with scenarios {
-  (option, value) = each(
-    ("--size", "3"),
-    ("--size", "31x5"),
-    ("--size", "7x31"),
-    ("--count", "0"),
-    ("--seed", "-1"),
-    ("--level", "fiendish"),
-    ("--grid", "triangle"),
-  )
-  with_tool(() => {
-    result = run_command("a {option} {value}")
-    expect result.exit_code == 2 and result.stdout == ""
-    expect result.stderr.starts_with("oneloop: {option}")
-  })
-}
-
-test "a folder that can't be made exits with 1" with scenarios {
-  with_tool(() => {
-    expect run_command(each("taken/a", "taken/a --seed 1 --hints"))
-      == CommandResult { exit_code: 1, stderr: "oneloop: \"taken/a\": it isn't a folder\n" }
-  })
-}
-
-test "a disk that fills up leaves no puzzle without its key" with scenarios {
-  with_tool(() => {
-    main_host().edit_disk(disk => { disk.free_bytes = each(0, 10_000, 15_000, 21_000, 24_000) })
-    result = run_command("a -s 4 -n 7 --seed 1")
-    expect result.exit_code == 1 and result.stderr.starts_with("oneloop: ")
-    for page in ["001", "002"] {
-      name = "a/square-4x4-mixed-count7-seed1-page{page}"
-      expect read_file("{name}-puzzles.svg") is none or read_file("{name}-keys.svg") is not none
-    }
-  })
-}
-
-test "the pages that it listed survive a power cut" with scenarios {
-  with_tool(() => {
-    paths = listed_files(run_command("a -s 4 --seed 1").stdout).map(name => "a/{name}")
-    before = paths.map(path => read_file(path))
-    main_host().power_loss()
-    expect not before.has(none) and paths.map(path => read_file(path)) == before
-  })
-}
-
-const numbers_tag = "<g font-size='50'"
-
-// Returns the lines of a saved page that begin with this tag.
-fn drawn_lines(path: Str, tag: Str) -> List<Text> {
-  svg = read_file(path) else panic("a listed page is missing")
-  svg.lines().filter(line => line.starts_with(tag)).map(line => "{line}")
-}
-
-// Runs the command, and returns the line of SVG that draws each puzzle's numbers.
-fn saved_numbers(options: Str) -> List<Text> {
-  result = run_command("a {options}")
-  expect result.exit_code == 0
-
-  var numbers = List<Text>()
-  for name in result.stdout.lines() {
-    if name.ends_with("-puzzles.svg") { numbers.append(drawn_lines("a/{name}", numbers_tag)) }
-  }
-
-  numbers
-}
+// --- Repeats ---
 
 test "a page of small honeycombs has six different puzzles" with scenarios {
   with_tool(() => {
@@ -171,110 +176,31 @@ test "no puzzle comes twice in a long batch on the smallest board" with scenario
   })
 }
 
-// Runs the command with hints, and returns its first page's steps, from the first heading on.
-fn saved_steps(options: Str) -> Text {
-  result = run_command("a {options} --hints")
-  name = result.stdout.lines().first_where(line => line.ends_with("-steps.txt"))
-    else panic("no steps are listed")
-  text = read_file("a/{name}") else panic("a listed file is missing")
-  text[text.find_bytes("No. 1: ") else panic("there's no heading")..]
-}
-
-test "the first step names its kind, its number and its edges" with scenarios {
-  (options, step) = each(
-    ("--seed 2", "corners r1c4: cross r1c4 top, cross r1c4 right"),
-    (
-      "--seed 3",
-      "count r2c3: cross r2c3 top, cross r2c3 right, cross r2c3 bottom, cross r2c3 left",
-    ),
-    (
-      "--seed 6 --grid honeycomb",
-      "corners r3c1: line r3c1 lower-left, line r3c1 left, line r3c1 upper-left",
-    ),
-  )
-  with_tool(() => {
-    expect saved_steps("--size 4 --level easy --count 1 {options}").lines()[..2].join("\n")
-      == "No. 1: easy\n1. {step}"
-  })
-}
-
-test "each puzzle's steps need just its grade" with scenarios {
-  with_tool(() => {
-    text = saved_steps("--seed 1")
-    puzzles = text.split_text("No. ").list()[1..]
-    expect puzzles.map(steps => steps.contains("what if")) == [false, false, true, true]
-    expect not puzzles[0].contains("chain") and puzzles[1].contains("chain")
-  })
-}
-
-test "the steps begin by explaining their grid's names, and every kind" with scenarios {
-  grid = each(Grid.all)
-  with_tool(() => {
-    _ = run_command("a -g {grid.name} -s 4 -n 1 --seed 1 --hints")
-    text =
-      read_file("a/{grid.name}-4x4-mixed-count1-seed1-page001-steps.txt") else panic("no steps")
-    guide = text.cut_text("No. 1: ").0
-    expect grid.side_names().all(side => guide.contains(side))
-    for kind in Rule.all.map(rule => rule.words) + ["what if"] {
-      expect guide.contains("\n\"{kind}\"") and guide.contains("\n    {kind}")
-    }
-  })
-}
-
-test "hints are listed after each page's keys, and change nothing else" with scenarios {
-  (options, name, pages) = each(
-    ("--size 4 --level easy --count 1 --seed 2", "square-4x4-easy-count1-seed2", [[8]]),
-    ("--size 4 --level easy --count 1 --seed 3", "square-4x4-easy-count1-seed3", [[6]]),
-    (
-      "-g honeycomb --size 4 --level easy --count 1 --seed 6",
-      "honeycomb-4x4-easy-count1-seed6",
-      [[5]],
-    ),
-    ("--seed 1", "square-7x7-mixed-count4-seed1", [[22, 21, 20, 18]]),
-    (
-      "-g honeycomb -s 4 -l expert -n 7 --seed 1",
-      "honeycomb-4x4-expert-count7-seed1",
-      [[5, 4, 5, 6, 5, 7], [5]],
-    ),
-    ("--size 30x4 --level hard --count 1 --seed 5", "square-30x4-hard-count1-seed5", [[47]]),
-    ("-g honeycomb -l expert -n 1 --seed 8583", "honeycomb-7x7-expert-count1-seed8583", [[21]]),
-    ("-g honeycomb -l expert -n 1 --seed 24629", "honeycomb-7x7-expert-count1-seed24629", [[21]]),
-  )
-  with_tool(() => {
-    plain = run_command("a {options}").stdout
-    counts = plain.lines().filter_map(line => line.cut_text(", ").1?.cut(' ').0.to_int())
-    expect counts == pages.flat_map(page => page)
-
-    var expected = copy plain
-    for index, _ in pages {
-      page = "{name}-page{(index + 1).zero_pad(3)}"
-      expected = expected.replace(
-        "{page}-keys.svg\n",
-        "{page}-keys.svg\n{page}-hints.svg\n{page}-steps.txt\n",
-      )
-      expect read_file("a/{page}-hints.svg") is none and read_file("a/{page}-steps.txt") is none
+test "no two puzzles that were filled have the same loop" with scenarios {
+  set_time_limit(120s)
+  (grid, count, listed) =
+    each(("square", 12, "15 numbers in 16 cells"), ("honeycomb", 60, "13 numbers in 14 cells"))
+  var stdout = "", keys = List<Text>()
+  for index in 0..count {
+    if index % 6 == 0 {
+      page = "{grid}-4x4-medium-numbers90-count{count}-seed1-page{(index / 6 + 1).zero_pad(3)}"
+      stdout.add("{page}-puzzles.svg\n{page}-keys.svg\n")
+      keys.push("a/{page}-keys.svg")
     }
 
-    expect expected.lines().size == 4 * pages.size + counts.size
-    expect run_command("b {options} --hints") == CommandResult { exit_code: 0, stdout: expected }
-    for file in plain.lines().filter(line => line.ends_with(".svg")) {
-      expect read_file("a/{file}") is not none and read_file("a/{file}") == read_file("b/{file}")
-    }
-  })
-}
+    stdout.add("  No. {index + 1}: medium, {listed}\n")
+  }
 
-test "a disk that fills up leaves no puzzle without its hints" with scenarios {
   with_tool(() => {
-    main_host().edit_disk(disk => { disk.free_bytes = 2000 * each(0..12) })
-    result = run_command("a -s 4 -n 1 --seed 1 --hints")
-    is_saved = ["keys.svg", "hints.svg", "steps.txt", "puzzles.svg"].map(ending => {
-      read_file("a/square-4x4-mixed-count1-seed1-page001-{ending}") is not none
-    })
+    expect run_command("a -g {grid} -s 4 -l medium --numbers 90 -n {count} --seed 1")
+      == CommandResult { exit_code: 0, stdout }
 
-    expect is_saved.reversed().is_sorted()
-    expect result.exit_code == if is_saved[3] { 0 } else { 1 }
+    // A key's loop always starts from the same edge, so the same loop is the same line of SVG.
+    expect Set.of(keys.flat_map(path => drawn_lines(path, "<polygon"))).size == count
   })
 }
+
+// --- --numbers ---
 
 test "--numbers names the files, and lists the counts that they show" with scenarios {
   (options, name, cells, counts) = each(
@@ -351,46 +277,92 @@ test "a puzzle that shows enough has the same numbers and loop as without --numb
   })
 }
 
-test "no two puzzles that were filled have the same loop" with scenarios {
-  set_time_limit(120s)
-  (grid, count, listed) =
-    each(("square", 12, "15 numbers in 16 cells"), ("honeycomb", 60, "13 numbers in 14 cells"))
-  var stdout = "", keys = List<Text>()
-  for index in 0..count {
-    if index % 6 == 0 {
-      page = "{grid}-4x4-medium-numbers90-count{count}-seed1-page{(index / 6 + 1).zero_pad(3)}"
-      stdout.add("{page}-puzzles.svg\n{page}-keys.svg\n")
-      keys.push("a/{page}-keys.svg")
+// --- --hints ---
+
+test "hints are listed after each page's keys, and change nothing else" with scenarios {
+  (options, name, pages) = each(
+    ("--size 4 --level easy --count 1 --seed 2", "square-4x4-easy-count1-seed2", [[8]]),
+    ("--size 4 --level easy --count 1 --seed 3", "square-4x4-easy-count1-seed3", [[6]]),
+    (
+      "-g honeycomb --size 4 --level easy --count 1 --seed 6",
+      "honeycomb-4x4-easy-count1-seed6",
+      [[5]],
+    ),
+    ("--seed 1", "square-7x7-mixed-count4-seed1", [[22, 21, 20, 18]]),
+    (
+      "-g honeycomb -s 4 -l expert -n 7 --seed 1",
+      "honeycomb-4x4-expert-count7-seed1",
+      [[5, 4, 5, 6, 5, 7], [5]],
+    ),
+    ("--size 30x4 --level hard --count 1 --seed 5", "square-30x4-hard-count1-seed5", [[47]]),
+    ("-g honeycomb -l expert -n 1 --seed 8583", "honeycomb-7x7-expert-count1-seed8583", [[21]]),
+    ("-g honeycomb -l expert -n 1 --seed 24629", "honeycomb-7x7-expert-count1-seed24629", [[21]]),
+  )
+  with_tool(() => {
+    plain = run_command("a {options}").stdout
+    counts = plain.lines().filter_map(line => line.cut_text(", ").1?.cut(' ').0.to_int())
+    expect counts == pages.flat_map(page => page)
+
+    var expected = copy plain
+    for index, _ in pages {
+      page = "{name}-page{(index + 1).zero_pad(3)}"
+      expected = expected.replace(
+        "{page}-keys.svg\n",
+        "{page}-keys.svg\n{page}-hints.svg\n{page}-steps.txt\n",
+      )
+      expect read_file("a/{page}-hints.svg") is none and read_file("a/{page}-steps.txt") is none
     }
 
-    stdout.add("  No. {index + 1}: medium, {listed}\n")
-  }
-
-  with_tool(() => {
-    expect run_command("a -g {grid} -s 4 -l medium --numbers 90 -n {count} --seed 1")
-      == CommandResult { exit_code: 0, stdout }
-
-    // A key's loop always starts from the same edge, so the same loop is the same line of SVG.
-    expect Set.of(keys.flat_map(path => drawn_lines(path, "<polygon"))).size == count
+    expect expected.lines().size == 4 * pages.size + counts.size
+    expect run_command("b {options} --hints") == CommandResult { exit_code: 0, stdout: expected }
+    for file in plain.lines().filter(line => line.ends_with(".svg")) {
+      expect read_file("a/{file}") is not none and read_file("a/{file}") == read_file("b/{file}")
+    }
   })
 }
 
-test "a share that isn't a whole number from 1 to 100 saves nothing" with scenarios {
+test "the steps begin by explaining their grid's names, and every kind" with scenarios {
+  grid = each(Grid.all)
   with_tool(() => {
-    result =
-      run_command("taken/a --seed 1 --numbers={each("0", "101", "62.5", "60%", "-5", "1e2", "")}")
-
-    // Trying to save in that folder would exit with 1.
-    expect result.exit_code == 2 and result.stdout == ""
-    expect result.stderr.starts_with("oneloop: --numbers")
+    _ = run_command("a -g {grid.name} -s 4 -n 1 --seed 1 --hints")
+    text =
+      read_file("a/{grid.name}-4x4-mixed-count1-seed1-page001-steps.txt") else panic("no steps")
+    guide = text.cut_text("No. 1: ").0
+    expect grid.side_names().all(side => guide.contains(side))
+    for kind in Rule.all.map(rule => rule.words) + ["what if"] {
+      expect guide.contains("\n\"{kind}\"") and guide.contains("\n    {kind}")
+    }
   })
 }
 
-test "the help has --numbers" with scenarios {
+test "the first step names its kind, its number and its edges" with scenarios {
+  (options, step) = each(
+    ("--seed 2", "corners r1c4: cross r1c4 top, cross r1c4 right"),
+    (
+      "--seed 3",
+      "count r2c3: cross r2c3 top, cross r2c3 right, cross r2c3 bottom, cross r2c3 left",
+    ),
+    (
+      "--seed 6 --grid honeycomb",
+      "corners r3c1: line r3c1 lower-left, line r3c1 left, line r3c1 upper-left",
+    ),
+  )
   with_tool(() => {
-    expect run_command("--help").stdout.contains("--numbers PERCENT")
+    expect saved_steps("--size 4 --level easy --count 1 {options}").lines()[..2].join("\n")
+      == "No. 1: easy\n1. {step}"
   })
 }
+
+test "each puzzle's steps need just its grade" with scenarios {
+  with_tool(() => {
+    text = saved_steps("--seed 1")
+    puzzles = text.split_text("No. ").list()[1..]
+    expect puzzles.map(steps => steps.contains("what if")) == [false, false, true, true]
+    expect not puzzles[0].contains("chain") and puzzles[1].contains("chain")
+  })
+}
+
+// --- Refusals ---
 
 test "a share that's too much for the level says so, and exits with 1" with scenarios {
   set_time_limit(120s)
@@ -419,5 +391,48 @@ test "a batch that runs out of full puzzles says so, and keeps its finished page
 
     pages = listed_files(result.stdout)
     expect Set.of(pages.flat_map(name => drawn_lines("a/{name}", numbers_tag))).size == 18
+  })
+}
+
+// --- A disk that fails ---
+
+test "a folder that can't be made exits with 1" with scenarios {
+  with_tool(() => {
+    expect run_command(each("taken/a", "taken/a --seed 1 --hints"))
+      == CommandResult { exit_code: 1, stderr: "oneloop: \"taken/a\": it isn't a folder\n" }
+  })
+}
+
+test "a disk that fills up leaves no puzzle without its key" with scenarios {
+  with_tool(() => {
+    main_host().edit_disk(disk => { disk.free_bytes = each(0, 10_000, 15_000, 21_000, 24_000) })
+    result = run_command("a -s 4 -n 7 --seed 1")
+    expect result.exit_code == 1 and result.stderr.starts_with("oneloop: ")
+    for page in ["001", "002"] {
+      name = "a/square-4x4-mixed-count7-seed1-page{page}"
+      expect read_file("{name}-puzzles.svg") is none or read_file("{name}-keys.svg") is not none
+    }
+  })
+}
+
+test "a disk that fills up leaves no puzzle without its hints" with scenarios {
+  with_tool(() => {
+    main_host().edit_disk(disk => { disk.free_bytes = 2000 * each(0..12) })
+    result = run_command("a -s 4 -n 1 --seed 1 --hints")
+    is_saved = ["keys.svg", "hints.svg", "steps.txt", "puzzles.svg"].map(ending => {
+      read_file("a/square-4x4-mixed-count1-seed1-page001-{ending}") is not none
+    })
+
+    expect is_saved.reversed().is_sorted()
+    expect result.exit_code == if is_saved[3] { 0 } else { 1 }
+  })
+}
+
+test "the pages that it listed survive a power cut" with scenarios {
+  with_tool(() => {
+    paths = listed_files(run_command("a -s 4 --seed 1").stdout).map(name => "a/{name}")
+    before = paths.map(path => read_file(path))
+    main_host().power_loss()
+    expect not before.has(none) and paths.map(path => read_file(path)) == before
   })
 }
