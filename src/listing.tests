@@ -6,7 +6,7 @@ pub fn file_name(batch: Str, ending: Str, page: Int = 1) -> Text {
 }
 
 // Returns all that a batch should print. `pages` has the count of numbers in each puzzle.
-pub fn listing(batch: Str, cells: Int, pages: [List<Int>], has_hints: Bool = false) -> Text {
+pub fn listing(batch: Str, cells: Int, pages: [[Int]], has_hints: Bool = false) -> Text {
   endings = ["puzzles.svg", "keys.svg", "hints.svg", "steps.txt"]
   var text = "", number = 1
   for earlier, counts in pages {

@@ -3,14 +3,19 @@
 import codec
 import sha256
 import server/scenarios { CommandResult, main_host, read_file, run_command }
-import ./listing { listed_files, listing }
+import ./listing { file_name, listed_files, listing }
 import ./step { Rule }
 
 fn with_tool(scene: fn()) {
   scenarios.run(main, autostart: false, files: [("taken", "")], scene)
 }
 
-fn saved(name: Str) -> Text { read_file("a/{name}") else panic("a listed file is missing") }
+// Most tests save their pages in the folder "a".
+fn is_saved(name: Str) -> Bool { read_file("a/{name}") is not none }
+
+fn saved(name: Str, folder: Str = "a") -> Text {
+  read_file("{folder}/{name}") else panic("a listed file is missing")
+}
 
 // Stands for every byte of the files that a run listed.
 fn digest(stdout: Str) -> Text {
@@ -20,30 +25,20 @@ fn digest(stdout: Str) -> Text {
 const numbers_tag = "<g font-size='50'"
 
 // Returns the lines of a saved page that begin with this tag.
-fn drawn_lines(path: Str, tag: Str) -> List<Text> {
-  svg = read_file(path) else panic("a listed page is missing")
-  svg.lines().filter(line => line.starts_with(tag)).map(line => "{line}")
+fn drawn_lines(name: Str, tag: Str) -> List<Text> {
+  saved(name).lines().filter(line => line.starts_with(tag)).map(line => "{line}")
 }
 
 // Runs the command, and returns the line of SVG that draws each puzzle's numbers.
 fn saved_numbers(options: Str) -> List<Text> {
   result = run_command("a {options}")
   expect result.exit_code == 0
-
-  var numbers = List<Text>()
-  for name in result.stdout.lines() {
-    if name.ends_with("-puzzles.svg") { numbers.append(drawn_lines("a/{name}", numbers_tag)) }
-  }
-
-  numbers
+  listed_files(result.stdout, "puzzles.svg").flat_map(name => drawn_lines(name, numbers_tag))
 }
 
 // Runs the command with hints, and returns its first page's steps, from the first heading on.
 fn saved_steps(options: Str) -> Text {
-  result = run_command("a {options} --hints")
-  name = result.stdout.lines().first_where(line => line.ends_with("-steps.txt"))
-    else panic("no steps are listed")
-  text = read_file("a/{name}") else panic("a listed file is missing")
+  text = saved(listed_files(run_command("a {options} --hints").stdout, "steps.txt")[0])
   text[text.find_bytes("No. 1: ") else panic("there's no heading")..]
 }
 
@@ -98,16 +93,11 @@ test "a share that isn't a whole number from 1 to 100 saves nothing" with scenar
 
 test "it saves a page of puzzles and a page of keys, and lists them" with scenarios {
   with_tool(() => {
-    result = run_command("a/b --grid honeycomb --size 5x4 --level hard --count 2 --seed 9")
-    expect result.exit_code == 0 and result.stderr == ""
-
-    name = "honeycomb-5x4-hard-count2-seed9-page001"
-    lines = result.stdout.lines()
-    expect lines.size == 4 and lines[0] == "{name}-puzzles.svg" and lines[1] == "{name}-keys.svg"
-    expect lines[2].starts_with("  No. 1: hard, ") and lines[2].ends_with(" numbers in 18 cells")
-    expect lines[3].starts_with("  No. 2: hard, ")
-    expect read_file("a/b/{name}-puzzles.svg") is some(svg) and svg.contains("Puzzles, page 1")
-    expect read_file("a/b/{name}-keys.svg") is some(keys) and keys.contains("Keys, page 1")
+    batch = "honeycomb-5x4-hard-count2-seed9"
+    expect run_command("a/b --grid honeycomb --size 5x4 --level hard --count 2 --seed 9")
+      == CommandResult { exit_code: 0, stdout: listing(batch, 18, [[8, 7]]) }
+    expect saved(file_name(batch, "puzzles.svg"), "a/b").contains("Puzzles, page 1")
+    expect saved(file_name(batch, "keys.svg"), "a/b").contains("Keys, page 1")
   })
 }
 
@@ -116,10 +106,10 @@ test "each run is new, and the seed in its file names repeats it" with scenarios
     first = run_command("a -s 5").stdout
     expect run_command("a -s 5").stdout != first
 
-    name = first.lines()[0]
+    name = listed_files(first)[0]
     seed = name.cut_text("-seed").1?.cut('-').0 else panic("the name has no seed")
     expect run_command("b -s 5 --seed {seed}").stdout == first
-    expect read_file("a/{name}") is not none and read_file("a/{name}") == read_file("b/{name}")
+    expect saved(name) == saved(name, "b")
   })
 }
 
@@ -155,7 +145,7 @@ test "a shorter batch has a longer one's first puzzles, and leaves its files alo
 
     expect digest(longer) == "28423bc9f701ae29" and digest(shorter) == "fe2a78e89a2e2093"
     (all, first) = (listed_files(longer)[0], listed_files(shorter)[0])
-    expect drawn_lines("a/{first}", numbers_tag) == drawn_lines("a/{all}", numbers_tag)[..2]
+    expect drawn_lines(first, numbers_tag) == drawn_lines(all, numbers_tag)[..2]
   })
 }
 
@@ -178,32 +168,24 @@ test "no puzzle comes twice in a long batch on the smallest board" with scenario
 
 test "no two puzzles that were filled have the same loop" with scenarios {
   set_time_limit(120s)
-  (grid, count, listed) =
-    each(("square", 12, "15 numbers in 16 cells"), ("honeycomb", 60, "13 numbers in 14 cells"))
-  var stdout = "", keys = List<Text>()
-  for index in 0..count {
-    if index % 6 == 0 {
-      page = "{grid}-4x4-medium-numbers90-count{count}-seed1-page{(index / 6 + 1).zero_pad(3)}"
-      stdout.add("{page}-puzzles.svg\n{page}-keys.svg\n")
-      keys.push("a/{page}-keys.svg")
-    }
-
-    stdout.add("  No. {index + 1}: medium, {listed}\n")
-  }
-
+  (grid, count, numbers, cells) = each(("square", 12, 15, 16), ("honeycomb", 60, 13, 14))
+  batch = "{grid}-4x4-medium-numbers90-count{count}-seed1"
+  full_page = [numbers; 6]
+  stdout = listing(batch, cells, List.filled(count / 6, full_page[..]))
   with_tool(() => {
     expect run_command("a -g {grid} -s 4 -l medium --numbers 90 -n {count} --seed 1")
       == CommandResult { exit_code: 0, stdout }
 
     // A key's loop always starts from the same edge, so the same loop is the same line of SVG.
-    expect Set.of(keys.flat_map(path => drawn_lines(path, "<polygon"))).size == count
+    keys = listed_files(stdout, "keys.svg")
+    expect Set.of(keys.flat_map(name => drawn_lines(name, "<polygon"))).size == count
   })
 }
 
-// --- --numbers ---
+// --- More numbers ---
 
 test "--numbers names the files, and lists the counts that they show" with scenarios {
-  (options, name, cells, counts) = each(
+  (options, batch, cells, counts) = each(
     (
       "--level easy --count 1 --seed 1 --numbers 60",
       "square-7x7-easy-numbers60-count1-seed1",
@@ -237,26 +219,18 @@ test "--numbers names the files, and lists the counts that they show" with scena
       [55, 55],
     ),
   )
-  endings = ["puzzles.svg", "keys.svg", "hints.svg", "steps.txt"]
-  files = endings[..if options.contains("--hints") { 4 } else { 2 }].map(
-    ending => "{name}-page001-{ending}"
-  )
-  var stdout = files.join("\n") + "\n"
-  for i, count in counts {
-    grade = if name.contains("mixed") { Level.all[i] } else { Level.easy }
-    stdout.add("  No. {i + 1}: {grade.name}, {count} numbers in {cells} cells\n")
-  }
-
+  stdout = listing(batch, cells, [counts], has_hints: options.contains("--hints"))
+  files = listed_files(stdout)
   with_tool(() => {
     for folder in ["a", "b"] {
       expect run_command("{folder} {options}") == CommandResult { exit_code: 0, stdout }
     }
 
-    drawn = drawn_lines("a/{files[0]}", numbers_tag)
+    drawn = drawn_lines(files[0], numbers_tag)
     expect drawn.map(line => line.count("<text ")) == counts
     for file in files {
-      expect read_file("a/{file}") is not none and read_file("a/{file}") == read_file("b/{file}")
-      if file.ends_with(".svg") { expect drawn_lines("a/{file}", numbers_tag) == drawn }
+      expect saved(file) == saved(file, "b")
+      if file.ends_with(".svg") { expect drawn_lines(file, numbers_tag) == drawn }
     }
   })
 }
@@ -269,55 +243,45 @@ test "a puzzle that shows enough has the same numbers and loop as without --numb
     ("--seed 1", 36, each(0..4)),
   )
   with_tool(() => {
-    plain = run_command("a {options}").stdout.lines()[1]
-    fuller = run_command("a {options} --numbers {share}").stdout.lines()[1]
+    plain = listed_files(run_command("a {options}").stdout, "keys.svg")[0]
+    fuller = listed_files(run_command("a {options} --numbers {share}").stdout, "keys.svg")[0]
     for tag in [numbers_tag, "<polygon"] {
-      expect drawn_lines("a/{plain}", tag)[index] == drawn_lines("a/{fuller}", tag)[index]
+      expect drawn_lines(plain, tag)[index] == drawn_lines(fuller, tag)[index]
     }
   })
 }
 
-// --- --hints ---
+// --- Hints ---
 
 test "hints are listed after each page's keys, and change nothing else" with scenarios {
-  (options, name, pages) = each(
-    ("--size 4 --level easy --count 1 --seed 2", "square-4x4-easy-count1-seed2", [[8]]),
-    ("--size 4 --level easy --count 1 --seed 3", "square-4x4-easy-count1-seed3", [[6]]),
-    (
-      "-g honeycomb --size 4 --level easy --count 1 --seed 6",
-      "honeycomb-4x4-easy-count1-seed6",
-      [[5]],
-    ),
-    ("--seed 1", "square-7x7-mixed-count4-seed1", [[22, 21, 20, 18]]),
+  (options, batch, cells, pages) = each(
+    ("-s 4 -l easy -n 1 --seed 2", "square-4x4-easy-count1-seed2", 16, [[8]]),
+    ("-s 4 -l easy -n 1 --seed 3", "square-4x4-easy-count1-seed3", 16, [[6]]),
+    ("-g honeycomb -s 4 -l easy -n 1 --seed 6", "honeycomb-4x4-easy-count1-seed6", 14, [[5]]),
+    ("--seed 1", "square-7x7-mixed-count4-seed1", 49, [[22, 21, 20, 18]]),
     (
       "-g honeycomb -s 4 -l expert -n 7 --seed 1",
       "honeycomb-4x4-expert-count7-seed1",
+      14,
       [[5, 4, 5, 6, 5, 7], [5]],
     ),
-    ("--size 30x4 --level hard --count 1 --seed 5", "square-30x4-hard-count1-seed5", [[47]]),
-    ("-g honeycomb -l expert -n 1 --seed 8583", "honeycomb-7x7-expert-count1-seed8583", [[21]]),
-    ("-g honeycomb -l expert -n 1 --seed 24629", "honeycomb-7x7-expert-count1-seed24629", [[21]]),
+    ("--size 30x4 --level hard --count 1 --seed 5", "square-30x4-hard-count1-seed5", 120, [[47]]),
+    ("-g honeycomb -l expert -n 1 --seed 8583", "honeycomb-7x7-expert-count1-seed8583", 46, [[21]]),
+    (
+      "-g honeycomb -l expert -n 1 --seed 24629",
+      "honeycomb-7x7-expert-count1-seed24629",
+      46,
+      [[21]],
+    ),
   )
+  plain = listing(batch, cells, pages)
+  hinted = listing(batch, cells, pages, has_hints: true)
   with_tool(() => {
-    plain = run_command("a {options}").stdout
-    counts = plain.lines().filter_map(line => line.cut_text(", ").1?.cut(' ').0.to_int())
-    expect counts == pages.flat_map(page => page)
+    expect run_command("a {options}") == CommandResult { exit_code: 0, stdout: plain }
+    expect listed_files(hinted).filter(name => is_saved(name)) == listed_files(plain)
 
-    var expected = copy plain
-    for index, _ in pages {
-      page = "{name}-page{(index + 1).zero_pad(3)}"
-      expected = expected.replace(
-        "{page}-keys.svg\n",
-        "{page}-keys.svg\n{page}-hints.svg\n{page}-steps.txt\n",
-      )
-      expect read_file("a/{page}-hints.svg") is none and read_file("a/{page}-steps.txt") is none
-    }
-
-    expect expected.lines().size == 4 * pages.size + counts.size
-    expect run_command("b {options} --hints") == CommandResult { exit_code: 0, stdout: expected }
-    for file in plain.lines().filter(line => line.ends_with(".svg")) {
-      expect read_file("a/{file}") is not none and read_file("a/{file}") == read_file("b/{file}")
-    }
+    expect run_command("b {options} --hints") == CommandResult { exit_code: 0, stdout: hinted }
+    for name in listed_files(plain) { expect saved(name) == saved(name, "b") }
   })
 }
 
@@ -325,8 +289,7 @@ test "the steps begin by explaining their grid's names, and every kind" with sce
   grid = each(Grid.all)
   with_tool(() => {
     _ = run_command("a -g {grid.name} -s 4 -n 1 --seed 1 --hints")
-    text =
-      read_file("a/{grid.name}-4x4-mixed-count1-seed1-page001-steps.txt") else panic("no steps")
+    text = saved(file_name("{grid.name}-4x4-mixed-count1-seed1", "steps.txt"))
     guide = text.cut_text("No. 1: ").0
     expect grid.side_names().all(side => guide.contains(side))
     for kind in Rule.all.map(rule => rule.words) + ["what if"] {
@@ -386,11 +349,11 @@ test "a batch that runs out of full puzzles says so, and keeps its finished page
       == "oneloop: ran out of new puzzles with 14 numbers at No. 19; try a lower --numbers or a larger --size, though another --seed may work\n"
 
     batch = "honeycomb-4x4-medium-numbers100-count30-seed1"
-    expect result.stdout == listing(batch, 14, List.filled(3, List.filled(6, 14)))
+    expect result.stdout == listing(batch, 14, [[14; 6], [14; 6], [14; 6]])
     expect digest(result.stdout) == "588f18243e6c895c"
 
     pages = listed_files(result.stdout)
-    expect Set.of(pages.flat_map(name => drawn_lines("a/{name}", numbers_tag))).size == 18
+    expect Set.of(pages.flat_map(name => drawn_lines(name, numbers_tag))).size == 18
   })
 }
 
@@ -408,9 +371,10 @@ test "a disk that fills up leaves no puzzle without its key" with scenarios {
     main_host().edit_disk(disk => { disk.free_bytes = each(0, 10_000, 15_000, 21_000, 24_000) })
     result = run_command("a -s 4 -n 7 --seed 1")
     expect result.exit_code == 1 and result.stderr.starts_with("oneloop: ")
-    for page in ["001", "002"] {
-      name = "a/square-4x4-mixed-count7-seed1-page{page}"
-      expect read_file("{name}-puzzles.svg") is none or read_file("{name}-keys.svg") is not none
+    batch = "square-4x4-mixed-count7-seed1"
+    for page in 1..=2 {
+      expect not is_saved(file_name(batch, "puzzles.svg", page))
+        or is_saved(file_name(batch, "keys.svg", page))
     }
   })
 }
@@ -419,20 +383,20 @@ test "a disk that fills up leaves no puzzle without its hints" with scenarios {
   with_tool(() => {
     main_host().edit_disk(disk => { disk.free_bytes = 2000 * each(0..12) })
     result = run_command("a -s 4 -n 1 --seed 1 --hints")
-    is_saved = ["keys.svg", "hints.svg", "steps.txt", "puzzles.svg"].map(ending => {
-      read_file("a/square-4x4-mixed-count1-seed1-page001-{ending}") is not none
+    is_there = ["keys.svg", "hints.svg", "steps.txt", "puzzles.svg"].map(ending => {
+      is_saved(file_name("square-4x4-mixed-count1-seed1", ending))
     })
 
-    expect is_saved.reversed().is_sorted()
-    expect result.exit_code == if is_saved[3] { 0 } else { 1 }
+    expect is_there.reversed().is_sorted()
+    expect result.exit_code == if is_there[3] { 0 } else { 1 }
   })
 }
 
 test "the pages that it listed survive a power cut" with scenarios {
   with_tool(() => {
-    paths = listed_files(run_command("a -s 4 --seed 1").stdout).map(name => "a/{name}")
-    before = paths.map(path => read_file(path))
+    names = listed_files(run_command("a -s 4 --seed 1").stdout)
+    before = names.map(name => saved(name))
     main_host().power_loss()
-    expect not before.has(none) and paths.map(path => read_file(path)) == before
+    expect names.size == 2 and names.map(name => saved(name)) == before
   })
 }
