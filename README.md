@@ -1,21 +1,38 @@
 # One Loop Around Numbers
 
-`oneloop` makes loop puzzles on square and honeycomb grids. You join the dots into one closed loop
-that never branches or touches itself, and each number tells how many sides of its cell the loop
-uses. It saves SVG pages of graded puzzles, and matching pages of keys with the inside shaded. The
-pages print at full size on A4 or US Letter.
+`oneloop` makes loop puzzles to print and solve with a pencil, on square or honeycomb grids and at
+four levels. You join the dots into one closed loop that never branches or touches itself, and each
+number tells how many sides of its cell the loop uses. Every puzzle has just one answer, which you
+can reach without guessing.
 
-Build it with `stet build -o tmp/oneloop`, and then:
+## Making puzzles
+Build the program, and then give it a folder to save its pages in:
 
-    tmp/oneloop tmp/pages                                     # one 7x7 puzzle of each level
+    stet build -o tmp/oneloop
+    tmp/oneloop tmp/pages --seed 1
+
+This makes one 7x7 puzzle of each level. It prints the files that it saved, and each puzzle's grade:
+
+    square-7x7-mixed-count4-seed1-page001-puzzles.svg
+    square-7x7-mixed-count4-seed1-page001-keys.svg
+      No. 1: easy, 22 numbers in 49 cells
+      No. 2: medium, 21 numbers in 49 cells
+      No. 3: hard, 20 numbers in 49 cells
+      No. 4: expert, 18 numbers in 49 cells
+
+The first file has the puzzles, and the second has their keys, with the inside of each loop shaded.
+Open them in a browser, and they print at full size on A4 or US Letter. Without `--seed`, each run
+makes a new batch, and the seed on its pages makes that batch again.
+
+These commands show the other options, which `--help` also lists:
+
     tmp/oneloop tmp/pages --level medium --count 12           # a dozen at your own level
-    tmp/oneloop tmp/pages --grid honeycomb --size 10x12 --level hard --seed 7
-    tmp/oneloop tmp/pages --hints                             # with help for when you're stuck
+    tmp/oneloop tmp/pages --grid honeycomb --size 10x12       # 10 cells across and 12 down
     tmp/oneloop tmp/pages --size 5 --level easy --numbers 80  # for a beginner: 20 numbers of 25
+    tmp/oneloop tmp/pages --hints                             # with help for when you're stuck
 
-It lists the files that it saved in the folder, and each puzzle's grade. Each run makes a new batch,
-unless you repeat the `--seed` that's on its pages. A side may be 4 to 30 cells long. A 7x7 puzzle
-takes milliseconds, and the slowest, a 30x30 expert honeycomb, takes 10 to 30 seconds.
+A side may be 4 to 30 cells long. A 7x7 puzzle takes milliseconds, and the slowest, a 30x30 expert
+honeycomb, takes 10 to 30 seconds.
 
 ## Levels
 A puzzle's grade is the lowest level that decides every edge. Each level includes those before it.
@@ -32,11 +49,11 @@ contradiction needs it. Equally near edges are taken in the solver's own order, 
 of a hard or an expert puzzle may grade differently.
 
 ## More numbers
-A puzzle usually shows a number in under half of its cells. With `--numbers PERCENT`, from 1 to 100,
-it shows one in at least that share, so `--numbers 60` asks for 30 of a 7x7's 49. A puzzle that
-already shows enough is left as it is, unless an earlier one has the very same numbers. Any other
-gets exactly that many, and never has the same loop as an earlier puzzle of its batch. Of four or
-more extra numbers, no half of the board gets over three quarters.
+A puzzle usually shows a number in under half of its cells. With `--numbers` and a whole percent
+from 1 to 100, it shows one in at least that share, rounded up, so `--numbers 60` asks for 30 of a
+7x7's 49. A puzzle that already shows enough is left as it is, unless an earlier one has the very
+same numbers. Any other gets exactly that many, and never has the same loop as an earlier puzzle of
+its batch. Of four or more extra numbers, no half of the board gets over three quarters.
 
 A puzzle always keeps the level that you asked for. More numbers tend to make it easier, so one that
 can't take enough is replaced by another, and so is one that would repeat a loop. The rule on halves
@@ -50,7 +67,8 @@ puzzles, so a high share may save nothing. Easy reaches 100% on any board, thoug
 only so many different loops.
 
 ## Hints
-With `--hints`, each page gets two more files, which adds about 2 seconds to the slowest puzzle.
+With `--hints`, each page gets two more files, and nothing else changes. That adds about 2 seconds
+to the slowest puzzle.
 
 `-hints.svg` is a map, on which every edge bears the number of the step that decides it, and nothing
 tells a line from a cross. Find the lowest-numbered edge that you haven't decided, and look there.
@@ -75,60 +93,44 @@ A `what if` leaves out the edges that lead nowhere, so an expert puzzle's hints 
 ones, more often with `--numbers`.
 
 ## How sure it is
-**Proved,** at every size and level:
-- There's only one answer. Any loop that fits a puzzle's numbers has exactly the edges of its key.
-- The solver is sound. If a loop fits the numbers, the solver never calls them impossible, and never
-  finishes with anything but that loop. This covers its trials, and taking them back.
-- Every number equals the count of its cell's sides that are on the loop.
-- The code that draws a key's loop never runs for a page of puzzles or of hints.
-- The step number that's worked out for each edge of a map is that of a step which decides the edge.
-- No step decides an edge twice, or one that's already decided, even inside a `what if`.
+What's **proved** holds at every size and level. What's **checked** is verified on each puzzle as
+it's made, with a proof that no puzzle skips the check. The rest is **only tested**, on examples.
+The proofs stop before a puzzle or its steps are drawn or saved, and don't say that a run finishes.
 
-**Checked on every puzzle as it's made,** with a proof that no puzzle skips the check:
-- The answer is one closed loop that meets no dot twice, so each dot has two lines or none.
-- The loop passes through at least two thirds of the dots.
-- From the numbers that are left, the solver at the puzzle's grade decides every edge, and finds
-  that loop.
-- The solver at a lower level doesn't finish, and the grade is the one that you asked for.
-- With `--numbers`, it has a number in at least that share of its cells. All the other checks are
-  made with those extra numbers in place.
-- No other puzzle on its page has the same numbers in the same cells. It's also checked against a
-  list of the earlier pages' puzzles, but passing that list from page to page is only tested.
-- If `--numbers` added to it or put it in another's place, no earlier puzzle on its page has the
-  same loop. It's checked against the earlier pages' loops in the same way.
-- With `--hints`, its steps decide every edge exactly once, as in the key. No numbered step is of a
-  kind beyond its grade, and no `what if` has another inside it.
+**A puzzle has one answer, and its key is right.**
+- Proved: Every number counts its cell's sides on the key's loop, and no other loop fits the
+  numbers. The solver, trials included, never rules out a loop that fits.
+- Checked: The key is one closed loop that meets no dot twice, and passes through at least two
+  thirds of the dots.
+- Only tested: The boards are built correctly, and the loop bends often.
 
-**The proofs stop** at each puzzle and its steps, before they're drawn or saved. They don't cover
-reading your options, the shape of the board or how much each level can deduce. Nor do they say that
-the program finishes, or that it makes as many puzzles as you asked for.
+**A puzzle is at your level, and needs no guessing.**
+- Checked: It has the grade that you asked for. From the numbers that it shows, the solver at that
+  grade decides every edge as in the key, and no lower level finishes.
+- Only tested: Each level deduces what its row of the table says, as a separate, slow model judges.
 
-**Only tested:**
-- That the levels are as the table says. On 7x7 puzzles, easy and medium decide just the edges that
-  a separate, slow model of those words does. That model also judges each trial of hard and expert
-  on 24 puzzles: none is cut short before 8 or 32 edges, and no contradiction is more than 6 edges
-  beyond that.
-- That the boards are built correctly, that the loop bends often, and that you get as many puzzles
-  as you asked for, unless the command says why not.
-- That `--numbers` leaves alone a puzzle that shows enough, gives any other exactly the count that
-  was asked for, and spreads the extra ones. The spread isn't tested on a puzzle that replaces
-  another, and how high a share each level reaches was only measured.
-- That a puzzle with a new loop isn't taken for a repeat, and that a refusal suggests another seed.
-- That the pages show each puzzle and its key faithfully, with the columns and rows that you asked
-  for, that a puzzle's page doesn't show its answer, and that the printed list matches the pages.
-  Answers are counted afresh from pages of 6x6, 7x7, 8x11, 4x30 and 30x4.
-- That each step follows by its kind from the earlier steps and just the numbers that it names, that
-  no simpler kind decides anything, and that no `chain` has a spare number and no `what if` a spare
-  edge. A separate, slow model reads the saved steps of about 200 puzzles for this. On a 30x30 it
-  doesn't look for simpler kinds, or for what's spare.
-- That a `what if` is no more than 6 edges beyond its grade's 8 or 32, and that steps are always
-  found. If they failed their check, the command would stop before it saved that page.
-- That the drawn map matches the saved steps, that nothing else sets one edge apart from another,
-  and that the guide's examples follow.
-- That the pages can be read on paper: margins, overlaps, the size of cells, the pips of a grade,
-  and shading that shows and lies under the numbers, and the size and look of a map's steps. The
-  widths of text are estimated.
-- That Chromium prints a page at full size, on one sheet of A4 or Letter. This is skipped where
-  Chromium isn't installed.
-- The options, that a full disk leaves no puzzle without its key or its hints, that `--hints`
-  changes no other output, and that the listed pages survive a power cut.
+**You get the batch that you asked for.**
+- Checked: No two puzzles on a page have the same numbers. With `--numbers`, each shows at least
+  your share, and one that it changed has no earlier loop of its page.
+- Only tested: The same holds from page to page. Your options are read correctly, and you get all of
+  your puzzles or a message that says why not. `--numbers` leaves puzzles alone, adds to them and
+  replaces them as described above. How high a share each level reaches was only measured.
+
+**The hints lead to the answer.**
+- Proved: No step decides an edge twice, even inside a `what if`, and no `what if` holds another.
+  The number that's worked out for each edge of a map is that of a step which decides the edge.
+- Checked: The steps decide every edge as in the key, and no numbered step's kind is beyond the
+  grade. If that check failed, the command would stop before it saved the page.
+- Only tested: Steps are always found, and change no other output. By a separate, slow model, each
+  one follows, is of the simplest kind and has nothing to spare. The guide's examples follow too. A
+  `what if` is at most 6 edges beyond its grade's 8 or 32.
+
+**The pages are faithful, and give nothing away.**
+- Proved: The code that draws a key's loop never runs for a page of puzzles or of hints.
+- Only tested: The pages show the puzzles, keys and step numbers correctly, match the printed list,
+  and betray the answer in no other way. They're legible on paper, going by estimated widths of
+  text, and Chromium, where it's installed, prints each on one sheet at full size. A full disk
+  leaves no puzzle without its key or its hints, and the listed pages survive a power cut.
+
+To run the proofs and the tests, use `stet prove` and `stet test --scripts`. If you add a check,
+test/README.md says where it belongs.
