@@ -66,6 +66,13 @@ fn solves(steps: [Step], puzzle: Puzzle) -> Bool {
     }
   }
 
+  claim if result {
+    every step in steps {
+      (every mark in step.marks() { mark.is_fenced == puzzle.fence.edges.has(mark.edge) })
+        and Int(step.level()) <= Int(puzzle.grade)
+    }
+  }
+
   marks = steps.flat_map(step => step.marks())
   for edge in 0..puzzle.board.edges.size {
     invariant every earlier in 0..edge { marks.count(mark => mark.edge == earlier) == 1 }
