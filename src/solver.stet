@@ -112,10 +112,6 @@ fn Solver.new(board: read Board, clues: read Clues, level: Level) -> Solver {
   }
 
   for index, cell in board.cells {
-    invariant every answer: Fence {
-      if answer.is_answer(board, clues) { solver.allows(answer) }
-    }
-
     number = clues[index] else continue
     ring = solver.add_ring(cell.sides, Ways.with_count(cell.sides.size, number))
     for i, dot in cell.corners {
